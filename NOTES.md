@@ -1,0 +1,14 @@
+# Notes
+
+## Open questions
+- **Where do the hashes come from when the table grows or cleans itself?** The spec has each call supply a hash and a check, but the table keeps just one byte of a hash, which is too little to place an entry again. So the calls that add an entry also take `hash_of`, which hashes the record at a position. Storing whole hashes would avoid that, at 13 bytes a slot in place of 5.
+- **What does find-or-reserve reserve?** Here the caller names the position that a new record would get, and the entry is made at once. The other reading is a token for a vacant slot, to be filled later, but any other change to the table would make that token stale.
+
+## Rules that must always hold
+1. Every record that I've indexed is found, at its position, and one that I've removed isn't.
+2. Removing one entry never makes another unreachable.
+3. A record is compared only when its tag matches.
+4. When deletion markers are what fills the table, it cleans itself in place, at the same size.
+5. The table grows only when my live entries need the room.
+6. Find-or-reserve never gives one key a second entry.
+7. Once I've told the table that records moved, each is found at its new position, and the rest where they were.

@@ -1,0 +1,56 @@
+// Tags, and the groups of 16 that one vector instruction can scan.
+
+import masks { Lane16 }
+
+pub const group_size = 16
+
+// A slot's byte is its entry's tag, or else one of these two.
+pub const deleted: u8 = 254
+pub const empty: u8 = 255
+
+pub type Tag = u8 where it < deleted
+pub type Group = [u8; group_size]
+
+// A slot's number within its group.
+pub type Lane = Lane16
+
+pub const empty_group: Group = [empty; group_size]
+
+// A tag is its hash's low byte. The two bytes that aren't tags count as the highest one that is.
+pub fn tag_of(hash: u64) -> Tag { min(u8.wrap(hash), deleted - 1) }
+
+// A set of lanes, which a loop visits from the lowest up.
+pub type Lanes { bits: u16 }
+
+pub Lanes is Iterator {
+  fn next(edit self) -> Lane? {
+    lane = try @lowest()
+    @bits &= @bits - 1
+    lane
+  }
+}
+
+pub fn Lanes.lowest(self) -> Lane? {
+  if @bits == 0 { none } else { @bits.trailing_zeros() }
+}
+
+pub inline fn lanes_with(group: Group, byte: u8) -> Lanes {
+  Lanes { bits: masks.bitmask_x16(lane => group[lane] == byte) }
+}
+
+// The lanes that hold an entry.
+pub inline fn live_lanes(group: Group) -> Lanes {
+  Lanes { bits: masks.bitmask_x16(lane => group[lane] < deleted) }
+}
+
+// The lanes that can take a new entry.
+pub inline fn free_lanes(group: Group) -> Lanes {
+  Lanes { bits: masks.bitmask_x16(lane => group[lane] >= deleted) }
+}
+
+// An entry only passes a group that's full, so there's nothing to find beyond an empty slot.
+pub inline fn ends_search(group: Group) -> Bool {
+  claim result == group.has(empty)
+
+  lanes_with(group, empty).bits != 0
+}

@@ -1,0 +1,107 @@
+// The table itself, at one fixed size: where an entry goes, and how it's found again.
+//
+// Each hash has a path through the groups, and its entry goes in the first of them that has a free
+// slot. Everything here keeps one rule: no group before an entry on its path has an empty slot. So
+// a search can stop at the first group that does.
+
+import splitmix
+import ./group {
+  Group, Lane, empty_group, ends_search, free_lanes, group_size, lanes_with, live_lanes, tag_of,
+}
+
+// The tags are kept apart from the positions, so that far more of them stay in the cache.
+pub type Slots<Position: Number> {
+  pub readonly tags: List<Group>,
+  pub readonly positions: List<[Position; group_size]>,
+  pub readonly live: Size,
+} where tags.size.is_power_of_two() and positions.size == tags.size
+
+pub data Slot { group: Size, lane: Lane }
+
+// A place on a hash's path. Its strides are 1, 2, 3 and so on, which visit every group once when
+// their number is a power of two.
+type Probe { group: Size, stride: Size }
+
+inline fn Probe.new(hash: u64, groups: Size) -> Probe {
+  require groups.is_power_of_two()
+
+  // Mixing spreads out weak hashes, such as plain ids. Adding the size gives each size its own
+  // order, or entries that are copied from a large table would pile up in a small one.
+  Probe { group: Int(splitmix.mix(hash +% u64(groups)) & u64(groups - 1)), stride: 0 }
+}
+
+inline fn Probe.advance(edit self, groups: Size) {
+  require groups.is_power_of_two()
+
+  @stride += 1
+  @group = (@group + @stride) & (groups - 1)
+}
+
+pub fn Slots.new(groups: Size) -> Slots<Position> {
+  require groups.is_power_of_two()
+
+  unused: Position = 0
+  Slots {
+    tags: List.filled(groups, empty_group),
+    positions: List.filled(groups, [unused; group_size]),
+    live: 0,
+  }
+}
+
+pub fn Slots.groups(self) -> Size { @tags.size }
+
+pub fn Slots.position(self, slot: Slot) -> Position { @positions[slot.group][slot.lane] }
+
+// Returns the first slot on the hash's path that has its tag, and a position that matches. Some
+// slot has to be empty, for the search to end.
+pub inline fn Slots.find<Position: Number, E>(
+  self,
+  hash: u64,
+  matches: fn(Position) -> Bool fails E,
+) -> Slot? fails E {
+  var probe = Probe(hash, @groups())
+  loop {
+    // This overlaps the two cache misses, which makes a hit in a large table a quarter faster.
+    @positions.prefetch(probe.group)
+    tags = @tags[probe.group]
+    for lane in lanes_with(tags, tag_of(hash)) {
+      slot = Slot { group: probe.group, lane }
+      if matches(@position(slot)) { return slot }
+    }
+
+    if ends_search(tags) { return none }
+    probe.advance(@groups())
+  }
+}
+
+inline fn Slots.first_free(self, hash: u64) -> Slot {
+  var probe = Probe(hash, @groups())
+  loop {
+    if free_lanes(@tags[probe.group]).lowest() is some(lane) {
+      return Slot { group: probe.group, lane }
+    }
+
+    probe.advance(@groups())
+  }
+}
+
+// Some slot has to be free.
+pub inline fn Slots.add(edit self, hash: u64, position: Position) {
+  slot = @first_free(hash)
+  @tags[slot.group][slot.lane] = tag_of(hash)
+  @positions[slot.group][slot.lane] = position
+  @live += 1
+}
+
+pub fn Slots.each<Position: Number, E>(self, visit: fn(Position) fails E) fails E {
+  for group, tags in @tags {
+    for lane in live_lanes(tags) { visit(@positions[group][lane]) }
+  }
+}
+
+// Returns the same entries in twice as many groups.
+pub fn Slots.doubled(self, hash_of: fn(Position) -> u64) -> Slots<Position> {
+  var larger = Slots<Position>.new(2 * @groups())
+  @each(position => larger.add(hash_of(position), position))
+  larger
+}

@@ -1,0 +1,86 @@
+import splitmix
+
+// In most of these tests a record's key is its position, and this is how keys are hashed.
+type Hashing = good | identity | same_tag | three_values | constant
+
+fn Hashing.of(self, key: Int) -> u64 {
+  match self {
+    :good => splitmix.mix(u64(key))
+    :identity => u64(key)
+    :same_tag => u64(key) << 8
+    :three_values => u64(key % 3)
+    :constant => u64.max_value()
+  }
+}
+
+fn add(edit index: HashIndex<Int>, hashing: Hashing, key: Int) {
+  index.insert_new(hashing.of(key), key, at => hashing.of(at))
+}
+
+fn holds(index: HashIndex<Int>, hashing: Hashing, key: Int) -> Bool {
+  index.find(hashing.of(key), at => at == key) == key
+}
+
+// An index of the keys below `count`.
+fn filled(hashing: Hashing, count: Int) -> HashIndex<Int> {
+  var index = HashIndex<Int>.new()
+  for key in 0..count { add(edit index, hashing, key) }
+  index
+}
+
+fn positions(index: HashIndex<Int>) -> List<Int> {
+  var seen = List<Int>()
+  index.each(at => seen.push(at))
+  seen.sorted()
+}
+
+test "every entry is found, however poor the hash" {
+  hashing = each(Hashing.all)
+  count = each(0, 1, 13, 14, 300)
+  index = filled(hashing, count)
+  expect index.size() == count
+  expect positions(index) == List.filled_by(count, key => key)
+  for key in 0..count + 20 { expect holds(index, hashing, key) == (key < count) }
+}
+
+test "it doubles when an entry is added at capacity, and no sooner" {
+  var index = HashIndex<Int>.new(100)
+  for key in 0..104 { add(edit index, :good, key) }
+  expect index.capacity() == 104
+  add(edit index, :good, 104)
+  expect index.capacity() == 208
+}
+
+test "a record is compared only when its tag matches" {
+  index = filled(:good, 3328)
+  expect index.size() == index.capacity()
+
+  var wasted = 0
+  for key in 0..10_000 {
+    hash = Hashing.good.of(key)
+    _ = index.find(hash, at => {
+      expect min(Hashing.good.of(at) % 256, 253) == min(hash % 256, 253)
+      wasted += Int(at != key)
+      at == key
+    })
+  }
+
+  // Even in this full table, under one lookup in ten compares a record that it doesn't want.
+  expect wasted < 1000
+}
+
+test "any number of its type can be a position" {
+  var narrow = HashIndex<u32>.new(), wide = HashIndex<Int>.new()
+  narrow.insert_new(0, u32.max_value(), _ => 0)
+  wide.insert_new(0, Int.max_value(), _ => 0)
+  expect narrow.find(0, _ => true) == u32.max_value()
+  expect wide.find(0, _ => true) == Int.max_value()
+}
+
+data Unreadable { position: Int }
+
+test "a closure's failure reaches the caller" {
+  index = filled(:identity, 1)
+  expect index.find(0, position => fail Unreadable { position }) fails Unreadable { position: 0 }
+  expect index.each(position => fail Unreadable { position }) fails Unreadable { position: 0 }
+}

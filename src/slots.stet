@@ -6,7 +6,8 @@
 
 import splitmix
 import ./group {
-  Group, Lane, empty_group, ends_search, free_lanes, group_size, lanes_with, live_lanes, tag_of,
+  Group, Lane, deleted, empty, empty_group, ends_search, free_lanes, group_size, lanes_with,
+  live_lanes, tag_of,
 }
 
 // The tags are kept apart from the positions, so that far more of them stay in the cache.
@@ -14,6 +15,7 @@ pub type Slots<Position: Number> {
   pub readonly tags: List<Group>,
   pub readonly positions: List<[Position; group_size]>,
   pub readonly live: Size,
+  pub readonly markers: Size,
 } where tags.size.is_power_of_two() and positions.size == tags.size
 
 pub data Slot { group: Size, lane: Lane }
@@ -45,6 +47,7 @@ pub fn Slots.new(groups: Size) -> Slots<Position> {
     tags: List.filled(groups, empty_group),
     positions: List.filled(groups, [unused; group_size]),
     live: 0,
+    markers: 0,
   }
 }
 
@@ -88,9 +91,19 @@ inline fn Slots.first_free(self, hash: u64) -> Slot {
 // Some slot has to be free.
 pub inline fn Slots.add(edit self, hash: u64, position: Position) {
   slot = @first_free(hash)
+  @markers -= Int(@tags[slot.group][slot.lane] == deleted)
   @tags[slot.group][slot.lane] = tag_of(hash)
   @positions[slot.group][slot.lane] = position
   @live += 1
+}
+
+// Frees a slot that holds an entry. Unless its group already ends searches, other entries may lie
+// beyond it, so the slot gets a deletion marker, which searches pass over.
+pub inline fn Slots.erase(edit self, slot: Slot) {
+  needs_marker = not ends_search(@tags[slot.group])
+  @tags[slot.group][slot.lane] = if needs_marker { deleted } else { empty }
+  @markers += Int(needs_marker)
+  @live -= 1
 }
 
 pub fn Slots.each<Position: Number, E>(self, visit: fn(Position) fails E) fails E {

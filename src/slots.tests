@@ -32,3 +32,37 @@ test "doubling keeps every entry" {
   expect larger.groups() == 16 and larger.live == 100
   for position in 0..100 { expect larger.find(7, at => at == position) is not none }
 }
+
+fn erase_position(edit slots: Slots<Int>, hash: u64, position: Int) {
+  slots.erase(slots.find(hash, at => at == position) else panic("{position} is unreachable"))
+}
+
+test "erasing any one entry leaves the rest reachable" {
+  var slots = crowded(7, 50)
+  gone = each(0..50)
+  erase_position(edit slots, 7, gone)
+  for position in 0..50 {
+    expect (slots.find(7, at => at == position) is none) == (position == gone)
+  }
+}
+
+test "a search passes a group that has only markers" {
+  var slots = crowded(7, 17)
+  for position in 0..16 { erase_position(edit slots, 7, position) }
+  expect slots.markers == 16
+  expect slots.position(try slots.find(7, _ => true)) == 16
+}
+
+test "a group that has an empty slot needs no marker" {
+  var slots = crowded(7, 15)
+  erase_position(edit slots, 7, 3)
+  expect slots.live == 14 and slots.markers == 0
+}
+
+test "a new entry takes a marker's slot" {
+  var slots = crowded(7, 20)
+  erase_position(edit slots, 7, 3)
+  expect slots.markers == 1
+  slots.add(7, 20)
+  expect slots.live == 20 and slots.markers == 0
+}

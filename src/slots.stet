@@ -118,3 +118,39 @@ pub fn Slots.doubled(self, hash_of: fn(Position) -> u64) -> Slots<Position> {
   @each(position => larger.add(hash_of(position), position))
   larger
 }
+
+// Gets rid of every deletion marker, by placing the entries again in the same memory.
+pub fn Slots.clean(edit self, hash_of: fn(Position) -> u64) {
+  // Until this returns, `deleted` marks an entry that's waiting to be placed.
+  for edit tags in @tags {
+    for edit byte in tags {
+      byte = if byte < deleted { deleted } else { empty }
+    }
+  }
+
+  for group in 0..@groups() {
+    for lane in lanes_with(@tags[group], deleted) {
+      while @tags[group][lane] == deleted { @settle(Slot { group, lane }, hash_of) }
+    }
+  }
+
+  @markers = 0
+}
+
+// Places one waiting entry for good, and may leave another in its slot. Slots that are waiting
+// count as free, so the entry only passes groups that are full of placed entries, and those stay
+// full.
+inline fn Slots.settle(edit self, slot: Slot, hash_of: fn(Position) -> u64) {
+  position = @position(slot)
+  hash = hash_of(position)
+  target = @first_free(hash)
+  if target.group == slot.group {
+    @tags[slot.group][slot.lane] = tag_of(hash)
+    return
+  }
+
+  @tags[slot.group][slot.lane] = @tags[target.group][target.lane]
+  @positions[slot.group][slot.lane] = @position(target)
+  @tags[target.group][target.lane] = tag_of(hash)
+  @positions[target.group][target.lane] = position
+}

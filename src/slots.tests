@@ -1,3 +1,5 @@
+import random
+
 test "a path visits every group before it repeats one" (hash: u64) {
   for bits in 0..=8 {
     groups = 1 << bits
@@ -65,4 +67,29 @@ test "a new entry takes a marker's slot" {
   expect slots.markers == 1
   slots.add(7, 20)
   expect slots.live == 20 and slots.markers == 0
+}
+
+test "cleaning brings an entry back to the start of its path" {
+  var slots = crowded(7, 33)
+  for position in 0..32 { erase_position(edit slots, 7, position) }
+  slots.clean(_ => 7)
+  expect (try slots.find(7, at => at == 32)).group == Probe(7, 8).group
+}
+
+// With so few hashes the paths cross, so entries have to trade places as they're settled.
+test "cleaning keeps every entry and no marker" (seed: u64) {
+  var rng = random.new(seed), slots = Slots<Int>.new(8)
+  hashes = List.filled_by(127, _ => seed +% u64(rng.below(5)))
+  is_kept = List.filled_by(127, _ => rng.below(4) != 0)
+  for position, hash in hashes { slots.add(hash, position) }
+  for position, hash in hashes {
+    if not is_kept[position] { erase_position(edit slots, hash, position) }
+  }
+
+  slots.clean(at => hashes[at])
+  expect slots.markers == 0 and slots.tags.all(tags => not tags.has(deleted))
+  expect slots.tags.sum(tags => tags.count(byte => byte != empty)) == is_kept.count(kept => kept)
+  for position, hash in hashes {
+    expect (slots.find(hash, at => at == position) is not none) == is_kept[position]
+  }
 }

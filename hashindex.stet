@@ -27,6 +27,9 @@ pub fn HashIndex.size(self) -> Size { @slots.live }
 // The number of entries that it can hold before it grows.
 pub fn HashIndex.capacity(self) -> Int { sizing.capacity_of(@slots.groups()) }
 
+// The number of slots that removals have left marked, which lookups have to pass over.
+pub fn HashIndex.deletion_markers(self) -> Size { @slots.markers }
+
 // Returns the position of a record that matches. It only asks about those whose tag is the hash's.
 pub inline fn HashIndex.find<Position: Number, E>(
   self,
@@ -44,8 +47,33 @@ pub inline fn HashIndex.insert_new(
   position: Position,
   hash_of: fn(Position) -> u64,
 ) {
-  if @size() >= @capacity() { @slots = @slots.doubled(hash_of) }
+  if sizing.upkeep_for(@slots.groups(), @slots.live, @slots.markers) is some(upkeep) {
+    match upkeep {
+      :grow => @slots = @slots.doubled(hash_of)
+      :clean => @slots.clean(hash_of)
+    }
+  }
+
   @slots.add(hash, position)
+}
+
+// Removes the entry that `find` would return, and returns its position. If you already know the
+// position, `at => at == position` removes its entry without reading any record.
+pub inline fn HashIndex.remove<Position: Number, E>(
+  edit self,
+  hash: u64,
+  matches: fn(Position) -> Bool fails E,
+) -> Position? fails E {
+  slot = try @slots.find(hash, matches)
+  position = @slots.position(slot)
+  @slots.erase(slot)
+  position
+}
+
+// Clears the deletion markers now, in place. Adding an entry does that when they fill the table, so
+// only call this to choose when the pause comes.
+pub fn HashIndex.clean_up(edit self, hash_of: fn(Position) -> u64) {
+  if @slots.markers > 0 { @slots.clean(hash_of) }
 }
 
 // Calls `visit` with each position, in no particular order. It stops at the first call that fails.

@@ -17,6 +17,10 @@ fn add(edit index: HashIndex<Int>, hashing: Hashing, key: Int) {
   index.insert_new(hashing.of(key), key, at => hashing.of(at))
 }
 
+fn drop(edit index: HashIndex<Int>, hashing: Hashing, key: Int) -> Int? {
+  index.remove(hashing.of(key), at => at == key)
+}
+
 fn holds(index: HashIndex<Int>, hashing: Hashing, key: Int) -> Bool {
   index.find(hashing.of(key), at => at == key) == key
 }
@@ -77,10 +81,56 @@ test "any number of its type can be a position" {
   expect wide.find(0, _ => true) == Int.max_value()
 }
 
+test "removing one entry never makes another unreachable" {
+  hashing = each(Hashing.all)
+  var index = filled(hashing, 52)
+  for gone in 0..52 {
+    expect drop(edit index, hashing, gone) == gone
+    expect drop(edit index, hashing, gone) is none
+    for key in 0..52 { expect holds(index, hashing, key) == (key > gone) }
+  }
+}
+
+test "a steady turnover at capacity cleans the table now and then, and never grows it" {
+  var index = filled(:good, 208), cleanings = 0
+  for key in 208..5000 {
+    expect drop(edit index, :good, key - 208) == key - 208
+    markers = index.deletion_markers()
+    var rehashed = 0
+    index.insert_new(Hashing.good.of(key), key, at => {
+      rehashed += 1
+      Hashing.good.of(at)
+    })
+
+    // Of 256 slots, 224 may be in use. A cleaning hashes each live record once.
+    expect rehashed == if 207 + markers == 224 { 207 } else { 0 }
+    expect index.capacity() == 208
+    if rehashed > 0 {
+      expect index.deletion_markers() == 0
+      cleanings += 1
+    }
+  }
+
+  expect cleanings > 0
+  for key in 0..5000 { expect holds(index, :good, key) == (key >= 5000 - 208) }
+}
+
+test "markers can be cleared on request" {
+  var index = filled(:constant, 50)
+  for key in 0..40 { _ = drop(edit index, :constant, key) }
+  expect index.deletion_markers() >= 38
+  index.clean_up(at => Hashing.constant.of(at))
+  expect index.deletion_markers() == 0 and index.capacity() == 52
+  for key in 0..50 { expect holds(index, :constant, key) == (key >= 40) }
+  index.clean_up(_ => panic("there's nothing to clean"))
+}
+
 data Unreadable { position: Int }
 
 test "a closure's failure reaches the caller" {
-  index = filled(:identity, 1)
+  var index = filled(:identity, 1)
   expect index.find(0, position => fail Unreadable { position }) fails Unreadable { position: 0 }
   expect index.each(position => fail Unreadable { position }) fails Unreadable { position: 0 }
+  expect index.remove(0, position => fail Unreadable { position }) fails Unreadable { position: 0 }
+  expect positions(index) == [0]
 }

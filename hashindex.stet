@@ -16,6 +16,9 @@ import ./src/slots { Slots }
 // A slot takes one byte more than a Position. Use Int for positions that don't fit in a u32.
 pub type HashIndex<Position: Number = u32> { slots: Slots<Position> }
 
+// What `find_or_reserve` did.
+pub type Lookup<Position> = found(Position) | reserved
+
 // Returns an empty index that can hold at least `capacity` entries before it grows.
 pub fn HashIndex.new(capacity: Size = 0) -> HashIndex<Position> {
   HashIndex { slots: Slots<Position>.new(sizing.groups_for(capacity)) }
@@ -37,6 +40,21 @@ pub inline fn HashIndex.find<Position: Number, E>(
   matches: fn(Position) -> Bool fails E,
 ) -> Position? fails E {
   @slots.position(try @slots.find(hash, matches))
+}
+
+// Finds the key's record, or else makes an entry for it at `new_position`. After `:reserved`, store
+// the record there before the index is next used, or give up the reservation with
+// `remove(hash, at => at == new_position)`.
+pub inline fn HashIndex.find_or_reserve<Position: Number, E>(
+  edit self,
+  hash: u64,
+  new_position: Position,
+  matches: fn(Position) -> Bool fails E,
+  hash_of: fn(Position) -> u64,
+) -> Lookup<Position> fails E {
+  if @find(hash, matches) is some(position) { return :found(position) }
+  @insert_new(hash, new_position, hash_of)
+  :reserved
 }
 
 // Adds an entry for a key that you know is new, without comparing any record. `hash_of` isn't asked

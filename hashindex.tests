@@ -1,4 +1,5 @@
 import splitmix
+import xxh
 
 // In most of these tests a record's key is its position, and this is how keys are hashed.
 type Hashing = good | identity | same_tag | three_values | constant
@@ -125,6 +126,48 @@ test "markers can be cleared on request" {
   index.clean_up(_ => panic("there's nothing to clean"))
 }
 
+test "find-or-reserve gives each name one entry, and asks only about records that are stored" {
+  var names = List<Text>(), index = HashIndex<u32>.new()
+  for n in 0..300 {
+    name = "name {n % 100}"
+    lookup = index.find_or_reserve(
+      xxh.xxh64(name),
+      u32(names.size),
+      at => names[at] == name,
+      at => xxh.xxh64(names[at]),
+    )
+
+    expect lookup == if n < 100 { :reserved } else { :found(u32(n % 100)) }
+    if lookup is :reserved { names.push(name) }
+  }
+
+  expect index.size() == 100
+}
+
+test "finding a key in a table at capacity doesn't grow it" {
+  var index = filled(:identity, 13)
+  expect index.find_or_reserve(5, 13, at => at == 5, at => u64(at)) == :found(5)
+  expect index.size() == 13 and index.capacity() == 13
+}
+
+test "find-or-reserve looks beyond a free slot for the key" {
+  var index = filled(:constant, 50)
+  kept = each(0..50)
+  for key in 0..50 {
+    if key != kept { _ = drop(edit index, :constant, key) }
+  }
+
+  hash = Hashing.constant.of(kept)
+  expect index.find_or_reserve(hash, 50, at => at == kept, _ => hash) == :found(kept)
+}
+
+test "a reservation can be given up" {
+  var index = filled(:same_tag, 3)
+  expect index.find_or_reserve(0x300, 3, _ => false, at => Hashing.same_tag.of(at)) == :reserved
+  expect index.remove(0x300, at => at == 3) == 3
+  expect positions(index) == [0, 1, 2]
+}
+
 data Unreadable { position: Int }
 
 test "a closure's failure reaches the caller" {
@@ -132,5 +175,11 @@ test "a closure's failure reaches the caller" {
   expect index.find(0, position => fail Unreadable { position }) fails Unreadable { position: 0 }
   expect index.each(position => fail Unreadable { position }) fails Unreadable { position: 0 }
   expect index.remove(0, position => fail Unreadable { position }) fails Unreadable { position: 0 }
+  expect index.find_or_reserve(
+    0,
+    1,
+    position => fail Unreadable { position },
+    _ => 0,
+  ) fails Unreadable { position: 0 }
   expect positions(index) == [0]
 }

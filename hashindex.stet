@@ -11,13 +11,20 @@
 pub module
 
 import ./src/sizing
-import ./src/slots { Slots }
+import ./src/slots { Slot, Slots }
 
 // A slot takes one byte more than a Position. Use Int for positions that don't fit in a u32.
 pub type HashIndex<Position: Number = u32> { slots: Slots<Position> }
 
 // What `find_or_reserve` did.
 pub type Lookup<Position> = found(Position) | reserved
+
+// A repair named a position that has no entry under the hash that it gave.
+pub data NotIndexed {}
+
+NotIndexed is Shown {
+  fn text(self) -> Text { "the index has no entry for that hash and position" }
+}
 
 // Returns an empty index that can hold at least `capacity` entries before it grows.
 pub fn HashIndex.new(capacity: Size = 0) -> HashIndex<Position> {
@@ -88,6 +95,34 @@ pub inline fn HashIndex.remove<Position: Number, E>(
   position
 }
 
+// Repairs the entry of one record that moved, to a position that has no entry.
+pub fn HashIndex.move(edit self, hash: u64, from: Position, to: Position) fails NotIndexed {
+  @slots.set_position(@slot_of(hash, from), to)
+}
+
+// Repairs the entries of two records that traded places. Each position is where the record with
+// that hash was before.
+pub fn HashIndex.swap(
+  edit self,
+  first_hash: u64,
+  first: Position,
+  second_hash: u64,
+  second: Position,
+) fails NotIndexed {
+  // Both are found before either changes, since two entries with one tag and one position couldn't
+  // be told apart.
+  first_slot = @slot_of(first_hash, first)
+  second_slot = @slot_of(second_hash, second)
+  @slots.set_position(first_slot, second)
+  @slots.set_position(second_slot, first)
+}
+
+// Repairs every entry, as after a sort or a compaction, without hashing anything. `new_position` is
+// called once with each old position, and returns none for a record that's gone.
+pub fn HashIndex.remap(edit self, new_position: fn(Position) -> Position?) {
+  @slots.remap(new_position)
+}
+
 // Clears the deletion markers now, in place. Adding an entry does that when they fill the table, so
 // only call this to choose when the pause comes.
 pub fn HashIndex.clean_up(edit self, hash_of: fn(Position) -> u64) {
@@ -97,4 +132,8 @@ pub fn HashIndex.clean_up(edit self, hash_of: fn(Position) -> u64) {
 // Calls `visit` with each position, in no particular order. It stops at the first call that fails.
 pub fn HashIndex.each<Position: Number, E>(self, visit: fn(Position) fails E) fails E {
   @slots.each(visit)
+}
+
+fn HashIndex.slot_of(self, hash: u64, position: Position) -> Slot fails NotIndexed {
+  @slots.find(hash, at => at == position) else fail NotIndexed {}
 }

@@ -168,6 +168,46 @@ test "a reservation can be given up" {
   expect positions(index) == [0, 1, 2]
 }
 
+test "a record that moved is found at its new position, and the rest where they were" {
+  hashing = each(Hashing.all)
+  var index = filled(hashing, 40)
+  index.move(hashing.of(39), 39, 70)
+  expect index.find(hashing.of(39), at => at == 70) == 70
+  for key in 0..40 { expect holds(index, hashing, key) == (key != 39) }
+}
+
+test "any two records can trade places, even with one tag and paths that cross" {
+  start = filled(:same_tag, 52)
+  for first in 0..52 {
+    for second in 0..52 {
+      var index = copy start
+      (first_hash, second_hash) = (Hashing.same_tag.of(first), Hashing.same_tag.of(second))
+      index.swap(first_hash, first, second_hash, second)
+      expect index.find(first_hash, at => at == second) == second
+      expect index.find(second_hash, at => at == first) == first
+    }
+  }
+}
+
+test "a repair of a record that isn't indexed fails, and changes nothing" {
+  var index = filled(:identity, 2)
+  expect index.move(5, 5, 6) fails NotIndexed {}
+  expect index.move(0, 1, 6) fails NotIndexed {}
+  expect index.swap(0, 0, 5, 5) fails NotIndexed {}
+  expect index.swap(5, 5, 0, 0) fails NotIndexed {}
+  expect holds(index, :identity, 0) and holds(index, :identity, 1)
+}
+
+test "remap follows a compaction" {
+  hashing = each(Hashing.all)
+  var index = filled(hashing, 100)
+  index.remap(at => if at % 2 == 0 { at / 2 } else { none })
+  expect index.size() == 50 and positions(index) == List.filled_by(50, at => at)
+  for position in 0..50 {
+    expect index.find(hashing.of(2 * position), at => at == position) == position
+  }
+}
+
 data Unreadable { position: Int }
 
 test "a closure's failure reaches the caller" {

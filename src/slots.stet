@@ -55,6 +55,10 @@ pub fn Slots.groups(self) -> Size { @tags.size }
 
 pub fn Slots.position(self, slot: Slot) -> Position { @positions[slot.group][slot.lane] }
 
+pub fn Slots.set_position(edit self, slot: Slot, position: Position) {
+  @positions[slot.group][slot.lane] = position
+}
+
 // Returns the first slot on the hash's path that has its tag, and a position that matches. Some
 // slot has to be empty, for the search to end.
 pub inline fn Slots.find<Position: Number, E>(
@@ -109,6 +113,19 @@ pub inline fn Slots.erase(edit self, slot: Slot) {
 pub fn Slots.each<Position: Number, E>(self, visit: fn(Position) fails E) fails E {
   for group, tags in @tags {
     for lane in live_lanes(tags) { visit(@positions[group][lane]) }
+  }
+}
+
+// Gives each entry a new position, or erases it.
+pub fn Slots.remap(edit self, new_position: fn(Position) -> Position?) {
+  for group in 0..@groups() {
+    for lane in live_lanes(@tags[group]) {
+      slot = Slot { group, lane }
+      match new_position(@position(slot)) {
+        some(position) => @set_position(slot, position)
+        none => @erase(slot)
+      }
+    }
   }
 }
 

@@ -56,6 +56,16 @@ test "it doubles when an entry is added at capacity, and no sooner" {
   expect index.capacity() == 208
 }
 
+test "growing hashes each record once, in the order of their positions" {
+  var index = filled(:good, 104), asked = List<Int>()
+  index.insert_new(Hashing.good.of(104), 104, at => {
+    asked.push(at)
+    Hashing.good.of(at)
+  })
+
+  expect asked == List.filled_by(104, at => at)
+}
+
 test "a record is compared only when its tag matches" {
   index = filled(:good, 3328)
   expect index.size() == index.capacity()

@@ -10,6 +10,9 @@ import ./group {
   live_lanes, tag_of,
 }
 
+// How many entries' groups are fetched into the cache together as the table grows.
+const batch_size = 32
+
 // The tags are kept apart from the positions, so that far more of them stay in the cache.
 pub type Slots<Position: Number> {
   pub readonly tags: List<Group>,
@@ -131,8 +134,24 @@ pub fn Slots.remap(edit self, new_position: fn(Position) -> Position?) {
 
 // Returns the same entries in twice as many groups.
 pub fn Slots.doubled(self, hash_of: fn(Position) -> u64) -> Slots<Position> {
-  var larger = Slots<Position>.new(2 * @groups())
-  @each(position => larger.add(hash_of(position), position))
+  // Reading the records in their own order, and not the table's, saves most of the cache misses.
+  var in_order = List<Position>()
+  in_order.reserve(@live)
+  @each(position => in_order.push(position))
+  in_order.sort()
+
+  var larger = Slots<Position>.new(2 * @groups()), hashes = [u64(0); batch_size]
+  for batch in in_order.chunks(batch_size) {
+    for at, position in batch {
+      hashes[at] = hash_of(position)
+      home = Probe(hashes[at], larger.groups()).group
+      larger.tags.prefetch(home)
+      larger.positions.prefetch(home)
+    }
+
+    for at, position in batch { larger.add(hashes[at], position) }
+  }
+
   larger
 }
 

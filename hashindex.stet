@@ -72,6 +72,11 @@ pub inline fn HashIndex.insert_new(
   position: Position,
   hash_of: fn(Position) -> u64,
 ) {
+  // Only live entries make it grow.
+  spec room = (old self).capacity()
+
+  claim @capacity() == if (old self).size() < room { room } else { 2 * room }
+
   if sizing.upkeep_for(@slots.groups(), @slots.live, @slots.markers) is some(upkeep) {
     match upkeep {
       :grow => @slots = @slots.doubled(hash_of)

@@ -17,13 +17,24 @@ pub type Lane = Lane16
 pub const empty_group: Group = [empty; group_size]
 
 // A tag is its hash's low byte. The two bytes that aren't tags count as the highest one that is.
-pub fn tag_of(hash: u64) -> Tag { min(u8.wrap(hash), deleted - 1) }
+pub fn tag_of(hash: u64) -> Tag {
+  claim result == min(hash % 256, 253)
+
+  min(u8.wrap(hash), deleted - 1)
+}
 
 // A set of lanes, which a loop visits from the lowest up.
 pub type Lanes { bits: u16 }
 
+pub spec fn Lanes.includes(self, lane: Int) -> Bool { has_bit(u64(@bits), lane) }
+
 pub Lanes is Iterator {
   fn next(edit self) -> Lane? {
+    claim if result is some(lane) { (old self).includes(lane) } else { old @bits == 0 }
+    claim every lane in 0..group_size {
+      @includes(lane) == ((old self).includes(lane) and result != lane)
+    }
+
     lane = try @lowest()
     @bits &= @bits - 1
     lane
@@ -35,16 +46,22 @@ pub fn Lanes.lowest(self) -> Lane? {
 }
 
 pub inline fn lanes_with(group: Group, byte: u8) -> Lanes {
+  claim every lane in 0..group_size { result.includes(lane) == (group[lane] == byte) }
+
   Lanes { bits: masks.bitmask_x16(lane => group[lane] == byte) }
 }
 
 // The lanes that hold an entry.
 pub inline fn live_lanes(group: Group) -> Lanes {
+  claim every lane in 0..group_size { result.includes(lane) == (group[lane] < deleted) }
+
   Lanes { bits: masks.bitmask_x16(lane => group[lane] < deleted) }
 }
 
 // The lanes that can take a new entry.
 pub inline fn free_lanes(group: Group) -> Lanes {
+  claim every lane in 0..group_size { result.includes(lane) == (group[lane] >= deleted) }
+
   Lanes { bits: masks.bitmask_x16(lane => group[lane] >= deleted) }
 }
 

@@ -11,6 +11,9 @@ pub fn capacity_of(groups: Size) -> Int { groups * live_per_group }
 
 // Returns the smallest power of two of groups that has room for this many entries.
 pub fn groups_for(entries: Size) -> Size {
+  claim result.is_power_of_two() and result * live_per_group >= entries
+  claim result == 1 or result / 2 * live_per_group < entries
+
   var groups = 1
   while capacity_of(groups) < entries { groups *= 2 }
   groups
@@ -20,6 +23,15 @@ pub type Upkeep = grow | clean
 
 // What a table has to do, if anything, before it takes one more entry.
 pub inline fn upkeep_for(groups: Size, live: Size, markers: Size) -> Upkeep? {
+  // However many markers there are, only live entries make it grow.
+  claim (result == :grow) == (live >= 13 * groups)
+
+  // A cleaning frees more than one slot in 16, so its cost is spread over that many removals.
+  claim if result == :clean { markers > groups }
+
+  // An entry that needs no upkeep still leaves one slot in 8 empty.
+  claim if result is none { 16 * groups - (live + markers + 1) >= 2 * groups }
+
   if live >= capacity_of(groups) { return :grow }
   if live + markers >= groups * used_per_group { :clean } else { none }
 }

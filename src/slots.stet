@@ -75,13 +75,29 @@ pub inline fn Slots.find<Position: Number, E>(
     @positions.prefetch(probe.group)
     tags = @tags[probe.group]
     for lane in lanes_with(tags, tag_of(hash)) {
+      invariant every left in 0..group_size {
+        if _rest.includes(left) { tags[left] == tag_of(hash) }
+      }
+
       slot = Slot { group: probe.group, lane }
-      if matches(@position(slot)) { return slot }
+      if @compare(slot, hash, matches) { return slot }
     }
 
     if ends_search(tags) { return none }
     probe.advance(@groups())
   }
+}
+
+// The only place where a caller's record is compared.
+inline fn Slots.compare<Position: Number, E>(
+  self,
+  slot: Slot,
+  hash: u64,
+  matches: fn(Position) -> Bool fails E,
+) -> Bool fails E {
+  proved require @tags[slot.group][slot.lane] == tag_of(hash)
+
+  matches(@position(slot))
 }
 
 inline fn Slots.first_free(self, hash: u64) -> Slot {
@@ -107,6 +123,20 @@ pub inline fn Slots.add(edit self, hash: u64, position: Position) {
 // Frees a slot that holds an entry. Unless its group already ends searches, other entries may lie
 // beyond it, so the slot gets a deletion marker, which searches pass over.
 pub inline fn Slots.erase(edit self, slot: Slot) {
+  // No search stops any sooner than it did, and no other entry is touched.
+  claim every group, tags in @tags { tags.has(empty) == (old @tags)[group].has(empty) }
+  claim every group, tags in @tags {
+    every lane, byte in tags {
+      if group == slot.group and lane == slot.lane {
+        byte >= deleted
+      } else {
+        byte == (old @tags)[group][lane]
+      }
+    }
+  }
+
+  claim identical(@positions, old @positions)
+
   needs_marker = not ends_search(@tags[slot.group])
   @tags[slot.group][slot.lane] = if needs_marker { deleted } else { empty }
   @markers += Int(needs_marker)
@@ -157,6 +187,9 @@ pub fn Slots.doubled(self, hash_of: fn(Position) -> u64) -> Slots<Position> {
 
 // Gets rid of every deletion marker, by placing the entries again in the same memory.
 pub fn Slots.clean(edit self, hash_of: fn(Position) -> u64) {
+  claim never allocates
+  claim @groups() == (old self).groups() and @live == old @live
+
   // Until this returns, `deleted` marks an entry that's waiting to be placed.
   for edit tags in @tags {
     for edit byte in tags {

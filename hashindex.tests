@@ -2,7 +2,7 @@ import splitmix
 import xxh
 
 // In most of these tests a record's key is its position, and this is how keys are hashed.
-type Hashing = good | identity | same_tag | three_values | constant
+type Hashing = good | identity | same_tag | three_values | five_with_one_tag | constant
 
 fn Hashing.of(self, key: Int) -> u64 {
   match self {
@@ -10,6 +10,7 @@ fn Hashing.of(self, key: Int) -> u64 {
     :identity => u64(key)
     :same_tag => u64(key) << 8
     :three_values => u64(key % 3)
+    :five_with_one_tag => u64(key % 5) << 8
     :constant => u64.max_value()
   }
 }
@@ -187,11 +188,12 @@ test "a record that moved is found at its new position, and the rest where they 
 }
 
 test "any two records can trade places, even with one tag and paths that cross" {
-  start = filled(:same_tag, 52)
-  for first in 0..52 {
-    for second in 0..52 {
+  hashing = each(Hashing.same_tag, Hashing.five_with_one_tag)
+  start = filled(hashing, 104)
+  for first in 0..104 {
+    for second in 0..104 {
       var index = copy start
-      (first_hash, second_hash) = (Hashing.same_tag.of(first), Hashing.same_tag.of(second))
+      (first_hash, second_hash) = (hashing.of(first), hashing.of(second))
       index.swap(first_hash, first, second_hash, second)
       expect index.find(first_hash, at => at == second) == second
       expect index.find(second_hash, at => at == first) == first

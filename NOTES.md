@@ -12,3 +12,10 @@
 5. The table grows only when my live entries need the room.
 6. Find-or-reserve never gives one key a second entry.
 7. Once I've told the table that records moved, each is found at its new position, and the rest where they were.
+
+## Other rules
+- A hash whose low byte is 254 or 255 has the tag 253, since those two bytes mark deleted and empty slots.
+- A capacity is rounded up to 13 times a power of two, so even an empty index has 16 slots.
+- A removal leaves a deletion marker only if its group has no empty slot, and a new entry can take a marker's slot.
+- A `move` or a `swap` that fails changes nothing.
+- If `insert_new` is given one key twice, both entries are kept, and `find` and `remove` may pick either.

@@ -10,7 +10,8 @@
 
 pub module
 
-import ./src/sizing
+import hint
+import ./src/sizing { Upkeep }
 import ./src/slots { Slot, Slots }
 
 // A slot takes one byte more than a Position. Use Int for positions that don't fit in a u32.
@@ -75,13 +76,10 @@ pub inline fn HashIndex.insert_new(
   // Only live entries make it grow.
   spec room = (old self).capacity()
 
-  claim @capacity() == if (old self).size() < room { room } else { 2 * room }
+  tested claim @capacity() == if (old self).size() < room { room } else { 2 * room }
 
   if sizing.upkeep_for(@slots.groups(), @slots.live, @slots.markers) is some(upkeep) {
-    match upkeep {
-      :grow => @slots = @slots.doubled(hash_of)
-      :clean => @slots.clean(hash_of)
-    }
+    @make_room(upkeep, hash_of)
   }
 
   @slots.add(hash, position)
@@ -101,7 +99,7 @@ pub inline fn HashIndex.remove<Position: Number, E>(
 }
 
 // Repairs the entry of one record that moved, to a position that has no entry.
-pub fn HashIndex.move(edit self, hash: u64, from: Position, to: Position) fails NotIndexed {
+pub inline fn HashIndex.move(edit self, hash: u64, from: Position, to: Position) fails NotIndexed {
   @slots.set_position(@slot_of(hash, from), to)
 }
 
@@ -139,6 +137,15 @@ pub fn HashIndex.each<Position: Number, E>(self, visit: fn(Position) fails E) fa
   @slots.each(visit)
 }
 
-fn HashIndex.slot_of(self, hash: u64, position: Position) -> Slot fails NotIndexed {
+// This is rare, so it's kept out of the callers' loops.
+fn HashIndex.make_room(edit self, upkeep: Upkeep, hash_of: fn(Position) -> u64) {
+  hint.no_inline()
+  match upkeep {
+    :grow => @slots = @slots.doubled(hash_of)
+    :clean => @slots.clean(hash_of)
+  }
+}
+
+inline fn HashIndex.slot_of(self, hash: u64, position: Position) -> Slot fails NotIndexed {
   @slots.find(hash, at => at == position) else fail NotIndexed {}
 }

@@ -4,14 +4,17 @@
 // slot. Everything here keeps one rule: no group before an entry on its path has an empty slot. So
 // a search can stop at the first group that does.
 
-import splitmix
 import ./group {
   Group, Lane, deleted, empty, empty_group, ends_search, free_lanes, group_size, lanes_with,
   live_lanes, tag_of,
 }
+import ./path { Probe, scattered }
 
 // How many entries' groups are fetched into the cache together as the table grows.
 const batch_size = 32
+
+// How many groups ahead a walk over the table fetches.
+const walk_lookahead = 8
 
 // The tags are kept apart from the positions, so that far more of them stay in the cache.
 pub type Slots<Position: Number> {
@@ -22,25 +25,6 @@ pub type Slots<Position: Number> {
 } where tags.size.is_power_of_two() and positions.size == tags.size
 
 pub data Slot { group: Size, lane: Lane }
-
-// A place on a hash's path. Its strides are 1, 2, 3 and so on, which visit every group once when
-// their number is a power of two.
-type Probe { group: Size, stride: Size }
-
-inline fn Probe.new(hash: u64, groups: Size) -> Probe {
-  require groups.is_power_of_two()
-
-  // Mixing spreads out weak hashes, such as plain ids. Adding the size gives each size its own
-  // order, or entries that are copied from a large table would pile up in a small one.
-  Probe { group: Int(splitmix.mix(hash +% u64(groups)) & u64(groups - 1)), stride: 0 }
-}
-
-inline fn Probe.advance(edit self, groups: Size) {
-  require groups.is_power_of_two()
-
-  @stride += 1
-  @group = (@group + @stride) & (groups - 1)
-}
 
 pub fn Slots.new(groups: Size) -> Slots<Position> {
   require groups.is_power_of_two()
@@ -124,8 +108,8 @@ pub inline fn Slots.add(edit self, hash: u64, position: Position) {
 // beyond it, so the slot gets a deletion marker, which searches pass over.
 pub inline fn Slots.erase(edit self, slot: Slot) {
   // No search stops any sooner than it did, and no other entry is touched.
-  claim every group, tags in @tags { tags.has(empty) == (old @tags)[group].has(empty) }
-  claim every group, tags in @tags {
+  tested claim every group, tags in @tags { tags.has(empty) == (old @tags)[group].has(empty) }
+  tested claim every group, tags in @tags {
     every lane, byte in tags {
       if group == slot.group and lane == slot.lane {
         byte >= deleted
@@ -135,7 +119,7 @@ pub inline fn Slots.erase(edit self, slot: Slot) {
     }
   }
 
-  claim identical(@positions, old @positions)
+  tested claim identical(@positions, old @positions)
 
   needs_marker = not ends_search(@tags[slot.group])
   @tags[slot.group][slot.lane] = if needs_marker { deleted } else { empty }
@@ -143,15 +127,25 @@ pub inline fn Slots.erase(edit self, slot: Slot) {
   @live -= 1
 }
 
+// Returns the group that a walk over the whole table reaches at this step, and fetches a later one.
+inline fn Slots.walk(self, step: Size) -> Size {
+  upcoming = scattered(step + walk_lookahead, @groups())
+  @tags.prefetch(upcoming)
+  @positions.prefetch(upcoming)
+  scattered(step, @groups())
+}
+
 pub fn Slots.each<Position: Number, E>(self, visit: fn(Position) fails E) fails E {
-  for group, tags in @tags {
-    for lane in live_lanes(tags) { visit(@positions[group][lane]) }
+  for step in 0..@groups() {
+    group = @walk(step)
+    for lane in live_lanes(@tags[group]) { visit(@positions[group][lane]) }
   }
 }
 
 // Gives each entry a new position, or erases it.
 pub fn Slots.remap(edit self, new_position: fn(Position) -> Position?) {
-  for group in 0..@groups() {
+  for step in 0..@groups() {
+    group = @walk(step)
     for lane in live_lanes(@tags[group]) {
       slot = Slot { group, lane }
       match new_position(@position(slot)) {
@@ -188,7 +182,7 @@ pub fn Slots.doubled(self, hash_of: fn(Position) -> u64) -> Slots<Position> {
 // Gets rid of every deletion marker, by placing the entries again in the same memory.
 pub fn Slots.clean(edit self, hash_of: fn(Position) -> u64) {
   claim never allocates
-  claim @groups() == (old self).groups() and @live == old @live
+  tested claim @groups() == (old self).groups() and @live == old @live
 
   // Until this returns, `deleted` marks an entry that's waiting to be placed.
   for edit tags in @tags {

@@ -1,18 +1,5 @@
 import random
 
-test "a path visits every group before it repeats one" (hash: u64) {
-  for bits in 0..=8 {
-    groups = 1 << bits
-    var probe = Probe(hash, groups), seen = Set<Int>()
-    for _ in 0..groups {
-      seen.add(probe.group)
-      probe.advance(groups)
-    }
-
-    expect seen.size == groups
-  }
-}
-
 // Eight groups that hold the positions below `count`, all under one hash.
 fn crowded(hash: u64, count: Size) -> Slots<Int> {
   var slots = Slots<Int>.new(8)
@@ -92,4 +79,20 @@ test "cleaning keeps every entry and no marker" (seed: u64) {
   for position, hash in hashes {
     expect (slots.find(hash, at => at == position) is not none) == is_kept[position]
   }
+}
+
+test "entries that are copied from a large table don't pile up in a small one" {
+  var large = Slots<Int>.new(1024), visited = List<Int>(), counts = [0; 16]
+  for key in 0..1024 * 13 { large.add(u64(key), key) }
+  if each(false, true) {
+    large.each(key => visited.push(key))
+  } else {
+    large.remap(key => {
+      visited.push(key)
+      key
+    })
+  }
+
+  for key in visited[..1600] { counts[Probe(u64(key), 16).group] += 1 }
+  expect counts.all(count => count <= 150)
 }

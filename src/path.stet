@@ -1,0 +1,34 @@
+// The path that each hash takes through a table's groups. The first of them is its home.
+
+// A place on a hash's path. Its strides are 1, 2, 3 and so on, which visit every group once when
+// their number is a power of two.
+pub data Probe { group: Size, stride: Size }
+
+// Spreads out weak hashes, such as plain ids. The top bits of the result choose the home, so when a
+// table doubles, the hashes that were at home in group g go to 2g and 2g + 1.
+inline fn mixed(hash: u64) -> u64 {
+  factor: u64 = 0x9e37_79b9_7f4a_7c15
+  ((hash *% factor) ^ hash.mul_high(factor)) *% factor
+}
+
+pub inline fn Probe.new(hash: u64, groups: Size) -> Probe {
+  Probe { group: Int(mixed(hash).mul_high(u64(groups))), stride: 0 }
+}
+
+pub inline fn Probe.advance(edit self, groups: Size) {
+  require groups.is_power_of_two()
+
+  @stride += 1
+  @group = (@group + @stride) & (groups - 1)
+}
+
+// A walk takes this many neighboring groups together, since their tags share a cache line.
+const run_size = 4
+
+// The group for each step of a walk over a whole table. The steps so far are always spread evenly,
+// or else entries that a caller copies from a large table would pile up at the start of a small
+// one.
+pub inline fn scattered(step: Size, groups: Size) -> Size {
+  run = u64(step / run_size).reverse_bits().mul_high(u64(groups / run_size))
+  Int(run) * run_size + step % run_size
+}

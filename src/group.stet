@@ -65,9 +65,18 @@ pub inline fn free_lanes(group: Group) -> Lanes {
   Lanes { bits: masks.bitmask_x16(lane => group[lane] >= deleted) }
 }
 
-// An entry only passes a group that's full, so there's nothing to find beyond an empty slot.
-pub inline fn ends_search(group: Group) -> Bool {
+pub inline fn has_empty(group: Group) -> Bool {
   claim result == group.has(empty)
 
   lanes_with(group, empty).bits != 0
 }
+
+// The tags of the entries that have passed a group because it was full. Each bit stands for one tag
+// in 16, so it may hold tags that never passed.
+pub type Overflow { bits: u16 }
+
+pub const no_overflow = Overflow { bits: 0 }
+
+pub inline fn Overflow.has(self, tag: u8) -> Bool { (u32(@bits) >> Int(tag % 16)) & 1 != 0 }
+
+pub inline fn Overflow.add(edit self, tag: u8) { @bits |= u16(1) << Int(tag % 16) }

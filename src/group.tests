@@ -25,9 +25,17 @@ test "the scans agree with a look at one byte at a time" (group: Group, pick: La
   expect free_lanes(group).list() == lanes.filter(lane => group[lane] >= 254)
 }
 
-test "a deletion marker doesn't end a search, and an empty slot does" {
+test "a deletion marker isn't an empty slot" {
   var group = [deleted; 16]
-  expect not ends_search(group)
+  expect not has_empty(group)
   group[each(0..16)] = empty
-  expect ends_search(group)
+  expect has_empty(group)
+}
+
+test "an overflow holds the tags that it was given, and few others" (first: u8, second: u8) {
+  var overflow = no_overflow
+  overflow.add(first)
+  overflow.add(second)
+  expect overflow.has(first) and overflow.has(second)
+  expect List.filled_by(256, tag => u8(tag)).count(tag => overflow.has(tag)) <= 32
 }

@@ -1,12 +1,12 @@
 // The table itself, at one fixed size: where an entry goes, and how it's found again.
 //
 // Each hash has a path through the groups, and its entry goes in the first of them that has a free
-// slot. Everything here keeps one rule: no group before an entry on its path has an empty slot. So
-// a search can stop at the first group that does.
+// slot. Everything here keeps one rule: each group before an entry on its path has the entry's tag
+// in its overflow. So a search can stop at the first group that doesn't.
 
 import ./group {
-  Group, Lane, deleted, empty, empty_group, ends_search, free_lanes, group_size, lanes_with,
-  live_lanes, tag_of,
+  Group, Lane, Overflow, no_overflow, deleted, empty, empty_group, has_empty, free_lanes,
+  group_size, lanes_with, live_lanes, tag_of,
 }
 import ./path { Probe, scattered }
 
@@ -19,10 +19,11 @@ const walk_lookahead = 8
 // The tags are kept apart from the positions, so that far more of them stay in the cache.
 pub type Slots<Position: Number> {
   pub readonly tags: List<Group>,
+  pub readonly overflows: List<Overflow>,
   pub readonly positions: List<[Position; group_size]>,
   pub readonly live: Size,
   pub readonly markers: Size,
-} where tags.size.is_power_of_two() and positions.size == tags.size
+} where tags.size.is_power_of_two() and overflows.size == tags.size and positions.size == tags.size
 
 pub data Slot { group: Size, lane: Lane }
 
@@ -32,6 +33,7 @@ pub fn Slots.new(groups: Size) -> Slots<Position> {
   unused: Position = 0
   Slots {
     tags: List.filled(groups, empty_group),
+    overflows: List.filled(groups, no_overflow),
     positions: List.filled(groups, [unused; group_size]),
     live: 0,
     markers: 0,
@@ -46,8 +48,7 @@ pub fn Slots.set_position(edit self, slot: Slot, position: Position) {
   @positions[slot.group][slot.lane] = position
 }
 
-// Returns the first slot on the hash's path that has its tag, and a position that matches. Some
-// slot has to be empty, for the search to end.
+// Returns the first slot on the hash's path that has its tag, and a position that matches.
 pub inline fn Slots.find<Position: Number, E>(
   self,
   hash: u64,
@@ -58,6 +59,7 @@ pub inline fn Slots.find<Position: Number, E>(
     // This overlaps the two cache misses, which makes a hit in a large table a quarter faster.
     @positions.prefetch(probe.group)
     tags = @tags[probe.group]
+    overflow = @overflows[probe.group]
     for lane in lanes_with(tags, tag_of(hash)) {
       invariant every left in 0..group_size {
         if _rest.includes(left) { tags[left] == tag_of(hash) }
@@ -67,8 +69,9 @@ pub inline fn Slots.find<Position: Number, E>(
       if @compare(slot, hash, matches) { return slot }
     }
 
-    if ends_search(tags) { return none }
+    if not overflow.has(tag_of(hash)) { return none }
     probe.advance(@groups())
+    if probe.stride == @groups() { return none }
   }
 }
 
@@ -84,13 +87,15 @@ inline fn Slots.compare<Position: Number, E>(
   matches(@position(slot))
 }
 
-inline fn Slots.first_free(self, hash: u64) -> Slot {
+// Returns the first free slot on a path, and records the tag in each group that it passes.
+inline fn Slots.first_free(edit self, hash: u64) -> Slot {
   var probe = Probe(hash, @groups())
   loop {
     if free_lanes(@tags[probe.group]).lowest() is some(lane) {
       return Slot { group: probe.group, lane }
     }
 
+    @overflows[probe.group].add(tag_of(hash))
     probe.advance(@groups())
   }
 }
@@ -104,8 +109,8 @@ pub inline fn Slots.add(edit self, hash: u64, position: Position) {
   @live += 1
 }
 
-// Frees a slot that holds an entry. Unless its group already ends searches, other entries may lie
-// beyond it, so the slot gets a deletion marker, which searches pass over.
+// Frees a slot that holds an entry. If its group has been full, other entries may lie beyond it, so
+// the slot gets a deletion marker, which counts toward the next cleaning.
 pub inline fn Slots.erase(edit self, slot: Slot) {
   // No search stops any sooner than it did, and no other entry is touched.
   tested claim every group, tags in @tags { tags.has(empty) == (old @tags)[group].has(empty) }
@@ -119,9 +124,9 @@ pub inline fn Slots.erase(edit self, slot: Slot) {
     }
   }
 
-  tested claim identical(@positions, old @positions)
+  tested claim identical(@overflows, old @overflows) and identical(@positions, old @positions)
 
-  needs_marker = not ends_search(@tags[slot.group])
+  needs_marker = not has_empty(@tags[slot.group])
   @tags[slot.group][slot.lane] = if needs_marker { deleted } else { empty }
   @markers += Int(needs_marker)
   @live -= 1
@@ -183,6 +188,8 @@ pub fn Slots.doubled(self, hash_of: fn(Position) -> u64) -> Slots<Position> {
 pub fn Slots.clean(edit self, hash_of: fn(Position) -> u64) {
   claim never allocates
   tested claim @groups() == (old self).groups() and @live == old @live
+
+  @overflows.fill(no_overflow)
 
   // Until this returns, `deleted` marks an entry that's waiting to be placed.
   for edit tags in @tags {

@@ -104,7 +104,7 @@ test "removing one entry never makes another unreachable" {
 }
 
 test "a steady turnover at capacity cleans the table now and then, and never grows it" {
-  var index = filled(:good, 208), cleanings = 0
+  var index = filled(:good, 208), cleanings = 0, hashes = 0
   for key in 208..5000 {
     expect drop(edit index, :good, key - 208) == key - 208
     markers = index.deletion_markers()
@@ -114,15 +114,20 @@ test "a steady turnover at capacity cleans the table now and then, and never gro
       Hashing.good.of(at)
     })
 
-    // Of 256 slots, 224 may be in use. A cleaning hashes each live record once.
-    expect rehashed == if 207 + markers == 224 { 207 } else { 0 }
-    expect index.capacity() == 208
-    if rehashed > 0 {
+    // Of 256 slots, 224 may be in use.
+    if 207 + markers == 224 {
       expect index.deletion_markers() == 0
       cleanings += 1
+      hashes += rehashed
+    } else {
+      expect rehashed == 0 and markers - 1 <= index.deletion_markers() <= markers
     }
+
+    expect index.capacity() == 208
   }
 
+  // A cleaning only hashes the records whose entries are far from home.
+  expect hashes < cleanings * 207 / 20
   expect cleanings > 0
   for key in 0..5000 { expect holds(index, :good, key) == (key >= 5000 - 208) }
 }

@@ -45,6 +45,10 @@ pub fn Lanes.lowest(self) -> Lane? {
   if @bits == 0 { none } else { @bits.trailing_zeros() }
 }
 
+pub inline fn lanes_where(is_wanted: fn(Lane) -> Bool) -> Lanes {
+  Lanes { bits: masks.bitmask_x16(is_wanted) }
+}
+
 pub inline fn lanes_with(group: Group, byte: u8) -> Lanes {
   claim every lane in 0..group_size { result.includes(lane) == (group[lane] == byte) }
 

@@ -22,6 +22,27 @@ pub inline fn Probe.advance(edit self, groups: Size) {
   @group = (@group + @stride) & (groups - 1)
 }
 
+// An entry's clue is a byte that usually tells its home, so that its record needn't be hashed. The
+// top two bits count the strides that it took from there, up to three.
+pub type Clue = u8
+
+const one_stride: Clue = 0b0100_0000
+const max_strides = 3
+
+// The clue for an entry that's placed here.
+pub inline fn Probe.clue(self) -> Clue { u8(min(@stride, max_strides)) * one_stride }
+
+pub inline fn is_displaced(clue: Clue) -> Bool { clue >= one_stride }
+
+// Returns the start of the path of an entry in this group, or none if it has come too far to tell.
+pub inline fn retrace(group: Size, clue: Clue, groups: Size) -> Probe? {
+  require groups.is_power_of_two()
+
+  strides = Int(clue / one_stride)
+  if strides == max_strides { return none }
+  Probe { group: (group - strides * (strides + 1) / 2) & (groups - 1), stride: 0 }
+}
+
 // A walk takes this many neighboring groups together, since their tags share a cache line.
 const run_size = 4
 

@@ -24,3 +24,15 @@ test "evenly spaced ids don't crowd into a few groups" {
     expect counts.all(count => count <= 32)
   }
 }
+
+test "a clue leads back to the home, from up to two strides away" (hash: u64) {
+  for bits in 0..=20 {
+    groups = 1 << bits
+    var probe = Probe(hash, groups)
+    for strides in 0..6 {
+      expect retrace(probe.group, probe.clue(), groups)
+        == if strides <= 2 { Probe(hash, groups) } else { none }
+      probe.advance(groups)
+    }
+  }
+}

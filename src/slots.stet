@@ -5,10 +5,10 @@
 // in its overflow. So a search can stop at the first group that doesn't.
 
 import ./group {
-  Group, Lane, Overflow, no_overflow, deleted, empty, empty_group, has_empty, free_lanes,
-  group_size, lanes_with, live_lanes, tag_of,
+  Group, Lane, lanes_where, Overflow, no_overflow, deleted, empty, empty_group, has_empty,
+  free_lanes, group_size, lanes_with, live_lanes, tag_of,
 }
-import ./path { Probe, scattered }
+import ./path { Clue, Probe, is_displaced, retrace, scattered }
 
 // How many entries' groups are fetched into the cache together as the table grows.
 const batch_size = 32
@@ -20,10 +20,15 @@ const walk_lookahead = 8
 pub type Slots<Position: Number> {
   pub readonly tags: List<Group>,
   pub readonly overflows: List<Overflow>,
+  pub readonly clues: List<[Clue; group_size]>,
   pub readonly positions: List<[Position; group_size]>,
   pub readonly live: Size,
   pub readonly markers: Size,
-} where tags.size.is_power_of_two() and overflows.size == tags.size and positions.size == tags.size
+}
+  where tags.size.is_power_of_two()
+    and overflows.size == tags.size
+    and clues.size == tags.size
+    and positions.size == tags.size
 
 pub data Slot { group: Size, lane: Lane }
 
@@ -34,6 +39,7 @@ pub fn Slots.new(groups: Size) -> Slots<Position> {
   Slots {
     tags: List.filled(groups, empty_group),
     overflows: List.filled(groups, no_overflow),
+    clues: List.filled(groups, [u8(0); group_size]),
     positions: List.filled(groups, [unused; group_size]),
     live: 0,
     markers: 0,
@@ -87,25 +93,25 @@ inline fn Slots.compare<Position: Number, E>(
   matches(@position(slot))
 }
 
-// Returns the first free slot on a path, and records the tag in each group that it passes.
-inline fn Slots.first_free(edit self, hash: u64) -> Slot {
-  var probe = Probe(hash, @groups())
+// Puts an entry in the first free slot on its path, and returns the byte that the slot had.
+inline fn Slots.place(edit self, home: Probe, tag: u8, position: Position) -> u8 {
+  var probe = home
   loop {
     if free_lanes(@tags[probe.group]).lowest() is some(lane) {
-      return Slot { group: probe.group, lane }
+      @clues[probe.group][lane] = probe.clue()
+      @positions[probe.group][lane] = position
+      return replace(edit @tags[probe.group][lane], tag)
     }
 
-    @overflows[probe.group].add(tag_of(hash))
+    @overflows[probe.group].add(tag)
     probe.advance(@groups())
   }
 }
 
 // Some slot has to be free.
 pub inline fn Slots.add(edit self, hash: u64, position: Position) {
-  slot = @first_free(hash)
-  @markers -= Int(@tags[slot.group][slot.lane] == deleted)
-  @tags[slot.group][slot.lane] = tag_of(hash)
-  @positions[slot.group][slot.lane] = position
+  replaced = @place(Probe(hash, @groups()), tag_of(hash), position)
+  @markers -= Int(replaced == deleted)
   @live += 1
 }
 
@@ -184,43 +190,29 @@ pub fn Slots.doubled(self, hash_of: fn(Position) -> u64) -> Slots<Position> {
   larger
 }
 
-// Gets rid of every deletion marker, by placing the entries again in the same memory.
+// Gets rid of every deletion marker, and of the overflows of entries that have gone. Entries that
+// are at home stay there, and the others are placed again, no further from home than they were.
 pub fn Slots.clean(edit self, hash_of: fn(Position) -> u64) {
   claim never allocates
   tested claim @groups() == (old self).groups() and @live == old @live
 
-  @overflows.fill(no_overflow)
-
-  // Until this returns, `deleted` marks an entry that's waiting to be placed.
   for edit tags in @tags {
     for edit byte in tags {
-      byte = if byte < deleted { deleted } else { empty }
-    }
-  }
-
-  for group in 0..@groups() {
-    for lane in lanes_with(@tags[group], deleted) {
-      while @tags[group][lane] == deleted { @settle(Slot { group, lane }, hash_of) }
+      byte = if byte == deleted { empty } else { byte }
     }
   }
 
   @markers = 0
-}
+  @overflows.fill(no_overflow)
 
-// Places one waiting entry for good, and may leave another in its slot. Slots that are waiting
-// count as free, so the entry only passes groups that are full of placed entries, and those stay
-// full.
-inline fn Slots.settle(edit self, slot: Slot, hash_of: fn(Position) -> u64) {
-  position = @position(slot)
-  hash = hash_of(position)
-  target = @first_free(hash)
-  if target.group == slot.group {
-    @tags[slot.group][slot.lane] = tag_of(hash)
-    return
+  // Paths run forward, so in this order an entry's home has usually made all the room that it can.
+  for group in 0..@groups() {
+    (tags, clues) = (@tags[group], @clues[group])
+    for lane in lanes_where(at => (tags[at] < deleted) & is_displaced(clues[at])) {
+      position = @positions[group][lane]
+      home = retrace(group, clues[lane], @groups()) else Probe(hash_of(position), @groups())
+      @tags[group][lane] = empty
+      _ = @place(home, tags[lane], position)
+    }
   }
-
-  @tags[slot.group][slot.lane] = @tags[target.group][target.lane]
-  @positions[slot.group][slot.lane] = @position(target)
-  @tags[target.group][target.lane] = tag_of(hash)
-  @positions[target.group][target.lane] = position
 }

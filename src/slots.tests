@@ -63,7 +63,7 @@ test "cleaning brings an entry back to the start of its path" {
   expect (try slots.find(7, at => at == 32)).group == Probe(7, 8).group
 }
 
-// With so few hashes the paths cross, so entries have to trade places as they're settled.
+// With so few hashes the paths cross, and many entries are too far from home to retrace.
 test "cleaning keeps every entry and no marker" (seed: u64) {
   var rng = random.new(seed), slots = Slots<Int>.new(8)
   hashes = List.filled_by(127, _ => seed +% u64(rng.below(5)))

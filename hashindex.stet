@@ -141,7 +141,7 @@ pub fn HashIndex.each<Position: Number, E>(self, visit: fn(Position) fails E) fa
 fn HashIndex.make_room(edit self, upkeep: Upkeep, hash_of: fn(Position) -> u64) {
   hint.no_inline()
   match upkeep {
-    :grow => @slots = @slots.doubled(hash_of)
+    :grow => @slots.double(hash_of)
     :clean => @slots.clean(hash_of)
   }
 }

@@ -57,14 +57,16 @@ test "it doubles when an entry is added at capacity, and no sooner" {
   expect index.capacity() == 208
 }
 
-test "growing hashes each record once, in the order of their positions" {
-  var index = filled(:good, 104), asked = List<Int>()
-  index.insert_new(Hashing.good.of(104), 104, at => {
+test "growing hashes few records, each once, in the order of their positions" {
+  var index = filled(:good, 3328), asked = List<Int>()
+  index.insert_new(Hashing.good.of(3328), 3328, at => {
     asked.push(at)
     Hashing.good.of(at)
   })
 
-  expect asked == List.filled_by(104, at => at)
+  expect index.capacity() == 2 * 3328 and 0 < asked.size < 3328 / 20
+  expect asked == List.filled_by(3328, at => at).filter(at => asked.has(at))
+  for key in 0..=3328 { expect holds(index, :good, key) }
 }
 
 test "a record is compared only when its tag matches" {

@@ -2,7 +2,13 @@
 
 // A place on a hash's path. Its strides are 1, 2, 3 and so on, which visit every group once when
 // their number is a power of two.
-pub data Probe { group: Size, stride: Size }
+pub data Probe { group: Size, stride: Size, turns: Turns }
+
+// Which half of its home a hash goes to at each of the next doublings, from the top bit down. There
+// are up to five of those bits, and then a 1 to mark their end.
+pub type Turns = u8 where it < 64
+
+const next_turn: Turns = 0b10_0000
 
 // Spreads out weak hashes, such as plain ids. The top bits of the result choose the home, so when a
 // table doubles, the hashes that were at home in group g go to 2g and 2g + 1.
@@ -12,7 +18,9 @@ inline fn mixed(hash: u64) -> u64 {
 }
 
 pub inline fn Probe.new(hash: u64, groups: Size) -> Probe {
-  Probe { group: Int(mixed(hash).mul_high(u64(groups))), stride: 0 }
+  bits = mixed(hash)
+  spare_bits = bits *% u64(groups)
+  Probe { group: Int(bits.mul_high(u64(groups))), stride: 0, turns: u8(spare_bits >> 58) | 1 }
 }
 
 pub inline fn Probe.advance(edit self, groups: Size) {
@@ -23,16 +31,24 @@ pub inline fn Probe.advance(edit self, groups: Size) {
 }
 
 // An entry's clue is a byte that usually tells its home, so that its record needn't be hashed. The
-// top two bits count the strides that it took from there, up to three.
+// top two bits count the strides that it took from there, up to three, and the rest are its turns.
 pub type Clue = u8
 
 const one_stride: Clue = 0b0100_0000
 const max_strides = 3
 
 // The clue for an entry that's placed here.
-pub inline fn Probe.clue(self) -> Clue { u8(min(@stride, max_strides)) * one_stride }
+pub inline fn Probe.clue(self) -> Clue { u8(min(@stride, max_strides)) * one_stride + @turns }
 
 pub inline fn is_displaced(clue: Clue) -> Bool { clue >= one_stride }
+
+inline fn turns_of(clue: Clue) -> Turns { clue % one_stride }
+
+pub inline fn has_turn(clue: Clue) -> Bool { turns_of(clue) != next_turn }
+
+pub inline fn goes_to_upper_half(clue: Clue) -> Bool { clue & next_turn != 0 }
+
+pub inline fn later_turns(clue: Clue) -> Turns { clue % next_turn * 2 }
 
 // Returns the start of the path of an entry in this group, or none if it has come too far to tell.
 pub inline fn retrace(group: Size, clue: Clue, groups: Size) -> Probe? {
@@ -40,7 +56,24 @@ pub inline fn retrace(group: Size, clue: Clue, groups: Size) -> Probe? {
 
   strides = Int(clue / one_stride)
   if strides == max_strides { return none }
-  Probe { group: (group - strides * (strides + 1) / 2) & (groups - 1), stride: 0 }
+  Probe {
+    group: (group - strides * (strides + 1) / 2) & (groups - 1),
+    stride: 0,
+    turns: turns_of(clue),
+  }
+}
+
+// The same, for once the table has doubled. It's also none if the entry has used up its turns.
+pub inline fn retrace_doubled(group: Size, clue: Clue, groups: Size) -> Probe? {
+  require groups.is_power_of_two()
+
+  if not has_turn(clue) { return none }
+  home = try retrace(group, clue, groups)
+  Probe {
+    group: 2 * home.group + Int(goes_to_upper_half(clue)),
+    stride: 0,
+    turns: later_turns(clue),
+  }
 }
 
 // A walk takes this many neighboring groups together, since their tags share a cache line.

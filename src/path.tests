@@ -36,3 +36,17 @@ test "a clue leads back to the home, from up to two strides away" (hash: u64) {
     }
   }
 }
+
+test "a clue follows the home through five doublings, and no more" (hash: u64) {
+  for bits in 0..=40 {
+    var groups = 1 << bits, probe = Probe(hash, groups)
+    for doubling in 0..5 {
+      for _ in 0..doubling % 3 { probe.advance(groups) }
+      probe = try retrace_doubled(probe.group, probe.clue(), groups)
+      groups *= 2
+      expect probe.group == Probe(hash, groups).group
+    }
+
+    expect retrace_doubled(probe.group, probe.clue(), groups) is none
+  }
+}

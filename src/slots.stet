@@ -8,10 +8,10 @@ import ./group {
   Group, Lane, lanes_where, Overflow, no_overflow, deleted, empty, empty_group, has_empty,
   free_lanes, group_size, lanes_with, live_lanes, tag_of,
 }
-import ./path { Clue, Probe, is_displaced, retrace, scattered }
-
-// How many entries' groups are fetched into the cache together as the table grows.
-const batch_size = 32
+import ./path {
+  Clue, Probe, goes_to_upper_half, has_turn, is_displaced, later_turns, retrace, retrace_doubled,
+  scattered,
+}
 
 // How many groups ahead a walk over the table fetches.
 const walk_lookahead = 8
@@ -167,27 +167,69 @@ pub fn Slots.remap(edit self, new_position: fn(Position) -> Position?) {
   }
 }
 
-// Returns the same entries in twice as many groups.
-pub fn Slots.doubled(self, hash_of: fn(Position) -> u64) -> Slots<Position> {
-  // Reading the records in their own order, and not the table's, saves most of the cache misses.
-  var in_order = List<Position>()
-  in_order.reserve(@live)
-  @each(position => in_order.push(position))
-  in_order.sort()
+// An entry that has been taken out, to be placed again.
+data Stray<Position: Number> { home: Probe, tag: u8, position: Position }
 
-  var larger = Slots<Position>.new(2 * @groups()), hashes = [u64(0); batch_size]
-  for batch in in_order.chunks(batch_size) {
-    for at, position in batch {
-      hashes[at] = hash_of(position)
-      home = Probe(hashes[at], larger.groups()).group
-      larger.tags.prefetch(home)
-      larger.positions.prefetch(home)
+// Doubles the table where it is. Most entries are at home, and go to the same lane of one of its
+// halves. The others are placed again afterward.
+pub fn Slots.double(edit self, hash_of: fn(Position) -> u64) {
+  groups = @groups()
+  var strays = List<Stray<Position>>(), to_hash = List<Position>()
+  @add_groups()
+
+  // Going backward, a group's halves only overwrite groups that have been split already.
+  for group in reverse 0..groups {
+    (tags, clues) = (@tags[group], @clues[group])
+    for lane in lanes_where(at => (tags[at] < deleted) & (not can_split(clues[at]))) {
+      position = @positions[group][lane]
+      match retrace_doubled(group, clues[lane], groups) {
+        some(home) => strays.push(Stray { home, tag: tags[lane], position })
+        none => to_hash.push(position)
+      }
     }
 
-    for at, position in batch { larger.add(hashes[at], position) }
+    @split(group)
   }
 
-  larger
+  @markers = 0
+  @overflows.fill(no_overflow)
+  for stray in reverse strays { _ = @place(stray.home, stray.tag, stray.position) }
+
+  // Reading the records in their own order, and not the table's, saves cache misses.
+  to_hash.sort()
+  for position in to_hash {
+    hash = hash_of(position)
+    _ = @place(Probe(hash, @groups()), tag_of(hash), position)
+  }
+}
+
+fn Slots.add_groups(edit self) {
+  groups = 2 * @groups()
+  unused: Position = 0
+  @tags.grow_to(groups, empty_group)
+  @overflows.grow_to(groups, no_overflow)
+  @clues.grow_to(groups, [u8(0); group_size])
+  @positions.grow_to(groups, [unused; group_size])
+}
+
+inline fn can_split(clue: Clue) -> Bool { has_turn(clue) & (not is_displaced(clue)) }
+
+// Shares out a group's entries between its two halves, and drops those that can't be split.
+inline fn Slots.split(edit self, group: Size) {
+  (tags, clues, positions) = (@tags[group], @clues[group], @positions[group])
+  var lower = empty_group, upper = empty_group, new_clues = clues
+  for lane in 0..group_size {
+    tag = if (tags[lane] < deleted) & can_split(clues[lane]) { tags[lane] } else { empty }
+    lower[lane] = if goes_to_upper_half(clues[lane]) { empty } else { tag }
+    upper[lane] = if goes_to_upper_half(clues[lane]) { tag } else { empty }
+    new_clues[lane] = later_turns(clues[lane])
+  }
+
+  for half in 0..2 {
+    @tags[2 * group + half] = if half == 0 { lower } else { upper }
+    @clues[2 * group + half] = new_clues
+    @positions[2 * group + half] = positions
+  }
 }
 
 // Gets rid of every deletion marker, and of the overflows of entries that have gone. Entries that

@@ -17,7 +17,8 @@ test "entries that overflow their group are found further on" (hash: u64) {
 }
 
 test "doubling keeps every entry" {
-  larger = crowded(7, 100).doubled(_ => 7)
+  var larger = crowded(7, 100)
+  larger.double(_ => 7)
   expect larger.groups() == 16 and larger.live == 100
   for position in 0..100 { expect larger.find(7, at => at == position) is not none }
 }

@@ -60,6 +60,7 @@ pub inline fn HashIndex.find_or_reserve<Position: Number, E>(
   matches: fn(Position) -> Bool fails E,
   hash_of: fn(Position) -> u64,
 ) -> Lookup<Position> fails E {
+  if @upkeep() is none and @slots.add_if_plainly_new(hash, new_position) { return :reserved }
   if @find(hash, matches) is some(position) { return :found(position) }
   @insert_new(hash, new_position, hash_of)
   :reserved
@@ -78,9 +79,7 @@ pub inline fn HashIndex.insert_new(
 
   tested claim @capacity() == if (old self).size() < room { room } else { 2 * room }
 
-  if sizing.upkeep_for(@slots.groups(), @slots.live, @slots.markers) is some(upkeep) {
-    @make_room(upkeep, hash_of)
-  }
+  if @upkeep() is some(upkeep) { @make_room(upkeep, hash_of) }
 
   @slots.add(hash, position)
 }
@@ -135,6 +134,10 @@ pub fn HashIndex.clean_up(edit self, hash_of: fn(Position) -> u64) {
 // Calls `visit` with each position, in no particular order. It stops at the first call that fails.
 pub fn HashIndex.each<Position: Number, E>(self, visit: fn(Position) fails E) fails E {
   @slots.each(visit)
+}
+
+inline fn HashIndex.upkeep(self) -> Upkeep? {
+  sizing.upkeep_for(@slots.groups(), @slots.live, @slots.markers)
 }
 
 // This is rare, so it's kept out of the callers' loops.

@@ -4,6 +4,7 @@
 // slot. Everything here keeps one rule: each group before an entry on its path has the entry's tag
 // in its overflow. So a search can stop at the first group that doesn't.
 
+import hint
 import ./group {
   Group, Lane, lanes_where, Overflow, no_overflow, deleted, empty, empty_group, has_empty,
   free_lanes, group_size, lanes_with, live_lanes, tag_of,
@@ -62,10 +63,11 @@ pub inline fn Slots.find<Position: Number, E>(
 ) -> Slot? fails E {
   var probe = Probe(hash, @groups())
   loop {
-    // This overlaps the two cache misses, which makes a hit in a large table a quarter faster.
-    @positions.prefetch(probe.group)
     tags = @tags[probe.group]
-    overflow = @overflows[probe.group]
+
+    // These overlap the cache misses, which makes a hit in a large table a quarter faster.
+    @positions.prefetch(probe.group)
+    @overflows.prefetch(probe.group)
     for lane in lanes_with(tags, tag_of(hash)) {
       invariant every left in 0..group_size {
         if _rest.includes(left) { tags[left] == tag_of(hash) }
@@ -75,7 +77,8 @@ pub inline fn Slots.find<Position: Number, E>(
       if @compare(slot, hash, matches) { return slot }
     }
 
-    if not overflow.has(tag_of(hash)) { return none }
+    if not @overflows[probe.group].has(tag_of(hash)) { return none }
+    hint.cold_path()
     probe.advance(@groups())
     if probe.stride == @groups() { return none }
   }
@@ -93,14 +96,19 @@ inline fn Slots.compare<Position: Number, E>(
   matches(@position(slot))
 }
 
+// Returns the byte that the slot had.
+inline fn Slots.write(edit self, probe: Probe, lane: Lane, tag: u8, position: Position) -> u8 {
+  @clues[probe.group][lane] = probe.clue()
+  @positions[probe.group][lane] = position
+  replace(edit @tags[probe.group][lane], tag)
+}
+
 // Puts an entry in the first free slot on its path, and returns the byte that the slot had.
 inline fn Slots.place(edit self, home: Probe, tag: u8, position: Position) -> u8 {
   var probe = home
   loop {
     if free_lanes(@tags[probe.group]).lowest() is some(lane) {
-      @clues[probe.group][lane] = probe.clue()
-      @positions[probe.group][lane] = position
-      return replace(edit @tags[probe.group][lane], tag)
+      return @write(probe, lane, tag, position)
     }
 
     @overflows[probe.group].add(tag)
@@ -110,7 +118,22 @@ inline fn Slots.place(edit self, home: Probe, tag: u8, position: Position) -> u8
 
 // Some slot has to be free.
 pub inline fn Slots.add(edit self, hash: u64, position: Position) {
-  replaced = @place(Probe(hash, @groups()), tag_of(hash), position)
+  @count_entry(@place(Probe(hash, @groups()), tag_of(hash), position))
+}
+
+// Adds an entry if its home has room, and shows that a search would compare no record. That's so
+// for most new keys. Returns whether it did.
+pub inline fn Slots.add_if_plainly_new(edit self, hash: u64, position: Position) -> Bool {
+  (home, tag) = (Probe(hash, @groups()), tag_of(hash))
+  tags = @tags[home.group]
+  @positions.prefetch(home.group)
+  if lanes_with(tags, tag).lowest() is not none or @overflows[home.group].has(tag) { return false }
+  lane = free_lanes(tags).lowest() else return false
+  @count_entry(@write(home, lane, tag, position))
+  true
+}
+
+inline fn Slots.count_entry(edit self, replaced: u8) {
   @markers -= Int(replaced == deleted)
   @live += 1
 }
@@ -204,12 +227,16 @@ pub fn Slots.double(edit self, hash_of: fn(Position) -> u64) {
 }
 
 fn Slots.add_groups(edit self) {
-  groups = 2 * @groups()
   unused: Position = 0
-  @tags.grow_to(groups, empty_group)
-  @overflows.grow_to(groups, no_overflow)
-  @clues.grow_to(groups, [u8(0); group_size])
-  @positions.grow_to(groups, [unused; group_size])
+  double_list(edit @tags, empty_group)
+  double_list(edit @overflows, no_overflow)
+  double_list(edit @clues, [u8(0); group_size])
+  double_list(edit @positions, [unused; group_size])
+}
+
+fn double_list<T: Plain>(edit items: List<T>, filler: T) {
+  items.reserve_exact(items.size)
+  items.grow_by(items.size, filler)
 }
 
 inline fn can_split(clue: Clue) -> Bool { has_turn(clue) & (not is_displaced(clue)) }

@@ -57,6 +57,15 @@ test "a new entry takes a marker's slot" {
   expect slots.live == 20 and slots.markers == 0
 }
 
+test "a key isn't plainly new if its tag is at its home, or has passed it" {
+  var slots = Slots<Int>.new(8)
+  expect slots.add_if_plainly_new(7, 0)
+  expect not slots.add_if_plainly_new(7, 1)
+  for position in 1..17 { slots.add(7, position) }
+  for position in 0..16 { erase_position(edit slots, 7, position) }
+  expect not slots.add_if_plainly_new(7, 17) and slots.live == 1
+}
+
 test "cleaning brings an entry back to the start of its path" {
   var slots = crowded(7, 33)
   for position in 0..32 { erase_position(edit slots, 7, position) }

@@ -76,13 +76,9 @@ pub inline fn retrace_doubled(group: Size, clue: Clue, groups: Size) -> Probe? {
   }
 }
 
-// A walk takes this many neighboring groups together, since their tags share a cache line.
-const run_size = 4
-
-// The group for each step of a walk over a whole table. The steps so far are always spread evenly,
-// or else entries that a caller copies from a large table would pile up at the start of a small
-// one.
-pub inline fn scattered(step: Size, groups: Size) -> Size {
-  run = u64(step / run_size).reverse_bits().mul_high(u64(groups / run_size))
-  Int(run) * run_size + step % run_size
+// Which of a table's `count` parts a walk visits at each step. The steps so far are always spread
+// evenly, or else entries that a caller copies from a large table would pile up at the start of a
+// small one. `count` has to be a power of two.
+pub inline fn scattered(step: Size, count: Size) -> Size {
+  Int(u64(step).reverse_bits().mul_high(u64(count)))
 }

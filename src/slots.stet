@@ -14,8 +14,8 @@ import ./path {
   scattered,
 }
 
-// How many groups ahead a walk over the table fetches.
-const walk_lookahead = 8
+// A walk over the table takes this many neighboring groups together.
+const run_size = 8
 
 // The tags are kept apart from the positions, so that far more of them stay in the cache.
 pub type Slots<Position: Number> {
@@ -161,30 +161,40 @@ pub inline fn Slots.erase(edit self, slot: Slot) {
   @live -= 1
 }
 
-// Returns the group that a walk over the whole table reaches at this step, and fetches a later one.
-inline fn Slots.walk(self, step: Size) -> Size {
-  upcoming = scattered(step + walk_lookahead, @groups())
-  @tags.prefetch(upcoming)
-  @positions.prefetch(upcoming)
-  scattered(step, @groups())
+fn Slots.runs(self) -> Size { @groups().ceil_div(run_size) }
+
+// Returns the groups that a walk over the table takes at this step, and fetches those for the next.
+inline fn Slots.run_at(self, step: Size) -> (Size, Size) {
+  upcoming = run_size * scattered(step + 1, @runs())
+  for offset in 0..run_size {
+    @tags.prefetch(upcoming + offset)
+    @positions.prefetch(upcoming + offset)
+  }
+
+  start = run_size * scattered(step, @runs())
+  (start, min(start + run_size, @groups()))
 }
 
 pub fn Slots.each<Position: Number, E>(self, visit: fn(Position) fails E) fails E {
-  for step in 0..@groups() {
-    group = @walk(step)
-    for lane in live_lanes(@tags[group]) { visit(@positions[group][lane]) }
+  for step in 0..@runs() {
+    (start, end) = @run_at(step)
+    for group in start..end {
+      for lane in live_lanes(@tags[group]) { visit(@positions[group][lane]) }
+    }
   }
 }
 
 // Gives each entry a new position, or erases it.
 pub fn Slots.remap(edit self, new_position: fn(Position) -> Position?) {
-  for step in 0..@groups() {
-    group = @walk(step)
-    for lane in live_lanes(@tags[group]) {
-      slot = Slot { group, lane }
-      match new_position(@position(slot)) {
-        some(position) => @set_position(slot, position)
-        none => @erase(slot)
+  for step in 0..@runs() {
+    (start, end) = @run_at(step)
+    for group in start..end {
+      for lane in live_lanes(@tags[group]) {
+        slot = Slot { group, lane }
+        match new_position(@position(slot)) {
+          some(position) => @set_position(slot, position)
+          none => @erase(slot)
+        }
       }
     }
   }

@@ -10,8 +10,8 @@ import ./group {
   free_lanes, group_size, lanes_with, live_lanes, tag_of,
 }
 import ./path {
-  Clue, Probe, goes_to_upper_half, has_turn, is_displaced, later_turns, retrace, retrace_doubled,
-  scattered,
+  Clue, Probe, Turns, goes_to_upper_half, has_turn, is_displaced, later_turns, retrace,
+  retrace_doubled, scattered,
 }
 
 // A walk over the table takes this many neighboring groups together.
@@ -201,7 +201,7 @@ pub fn Slots.remap(edit self, new_position: fn(Position) -> Position?) {
 }
 
 // An entry that has been taken out, to be placed again.
-data Stray<Position: Number> { home: Probe, tag: u8, position: Position }
+data Stray<Position: Number> { home: Size, turns: Turns, tag: u8, position: Position }
 
 // Doubles the table where it is. Most entries are at home, and go to the same lane of one of its
 // halves. The others are placed again afterward.
@@ -214,9 +214,9 @@ pub fn Slots.double(edit self, hash_of: fn(Position) -> u64) {
   for group in reverse 0..groups {
     (tags, clues) = (@tags[group], @clues[group])
     for lane in lanes_where(at => (tags[at] < deleted) & (not can_split(clues[at]))) {
-      position = @positions[group][lane]
+      (tag, position) = (tags[lane], @positions[group][lane])
       match retrace_doubled(group, clues[lane], groups) {
-        some(home) => strays.push(Stray { home, tag: tags[lane], position })
+        some(home) => strays.push(Stray { home: home.group, turns: home.turns, tag, position })
         none => to_hash.push(position)
       }
     }
@@ -226,7 +226,10 @@ pub fn Slots.double(edit self, hash_of: fn(Position) -> u64) {
 
   @markers = 0
   @overflows.fill(no_overflow)
-  for stray in reverse strays { _ = @place(stray.home, stray.tag, stray.position) }
+  for stray in reverse strays {
+    home = Probe { group: stray.home, stride: 0, turns: stray.turns }
+    _ = @place(home, stray.tag, stray.position)
+  }
 
   // Reading the records in their own order, and not the table's, saves cache misses.
   to_hash.sort()

@@ -60,6 +60,12 @@ pub inline fn HashIndex.find_or_reserve<Position: Number, E>(
   matches: fn(Position) -> Bool fails E,
   hash_of: fn(Position) -> u64,
 ) -> Lookup<Position> fails E {
+  // Only a new entry makes it grow, and only if the live ones are at capacity.
+  spec room = (old self).capacity()
+  spec needs_room = succeeds and result is :reserved and (old self).size() >= room
+
+  claim @capacity() == if needs_room { 2 * room } else { room }
+
   if @upkeep() is none and @slots.add_if_plainly_new(hash, new_position) { return :reserved }
   if @find(hash, matches) is some(position) { return :found(position) }
   @insert_new(hash, new_position, hash_of)
@@ -77,7 +83,7 @@ pub inline fn HashIndex.insert_new(
   // Only live entries make it grow.
   spec room = (old self).capacity()
 
-  tested claim @capacity() == if (old self).size() < room { room } else { 2 * room }
+  claim @capacity() == if (old self).size() < room { room } else { 2 * room }
 
   if @upkeep() is some(upkeep) { @make_room(upkeep, hash_of) }
 

@@ -1,4 +1,4 @@
-// The table itself, at one fixed size: where an entry goes, and how it's found again.
+// The table itself: where an entry goes, and how it's found again.
 //
 // Each hash has a path through the groups, and its entry goes in the first of them that has a free
 // slot. Everything here keeps one rule: each group before an entry on its path has the entry's tag
@@ -6,8 +6,8 @@
 
 import hint
 import ./group {
-  Group, Lane, lanes_where, Overflow, no_overflow, deleted, empty, empty_group, has_empty,
-  free_lanes, group_size, lanes_with, live_lanes, tag_of,
+  Group, Lane, Overflow, deleted, empty, empty_group, free_lanes, group_size, has_empty,
+  lanes_where, lanes_with, live_lanes, no_overflow, tag_of,
 }
 import ./path {
   Clue, Probe, Turns, goes_to_upper_half, has_turn, is_displaced, later_turns, retrace,
@@ -17,7 +17,8 @@ import ./path {
 // A walk over the table takes this many neighboring groups together.
 const run_size = 8
 
-// The tags are kept apart from the positions, so that far more of them stay in the cache.
+// Each part of a group has its own list, so that the small parts that searches read can stay in the
+// cache. No search reads the clues.
 pub type Slots<Position: Number> {
   pub readonly tags: List<Group>,
   pub readonly overflows: List<Overflow>,
@@ -80,6 +81,8 @@ pub inline fn Slots.find<Position: Number, E>(
     if not @overflows[probe.group].has(tag_of(hash)) { return none }
     hint.cold_path()
     probe.advance(@groups())
+
+    // Overflows can outlast their entries, so every group might have this tag.
     if probe.stride == @groups() { return none }
   }
 }
@@ -142,8 +145,8 @@ inline fn Slots.count_entry(edit self, replaced: u8) {
 // the slot gets a deletion marker, which counts toward the next cleaning.
 pub inline fn Slots.erase(edit self, slot: Slot) {
   // No search stops any sooner than it did, and no other entry is touched.
-  tested claim every group, tags in @tags { tags.has(empty) == (old @tags)[group].has(empty) }
-  tested claim every group, tags in @tags {
+  claim every group, tags in @tags { tags.has(empty) == (old @tags)[group].has(empty) }
+  claim every group, tags in @tags {
     every lane, byte in tags {
       if group == slot.group and lane == slot.lane {
         byte >= deleted
@@ -153,7 +156,8 @@ pub inline fn Slots.erase(edit self, slot: Slot) {
     }
   }
 
-  tested claim identical(@overflows, old @overflows) and identical(@positions, old @positions)
+  claim identical(@overflows, old @overflows)
+  claim identical(@clues, old @clues) and identical(@positions, old @positions)
 
   needs_marker = not has_empty(@tags[slot.group])
   @tags[slot.group][slot.lane] = if needs_marker { deleted } else { empty }
@@ -276,7 +280,7 @@ inline fn Slots.split(edit self, group: Size) {
 // are at home stay there, and the others are placed again, no further from home than they were.
 pub fn Slots.clean(edit self, hash_of: fn(Position) -> u64) {
   claim never allocates
-  tested claim @groups() == (old self).groups() and @live == old @live
+  claim @groups() == (old self).groups() and @live == old @live
 
   for edit tags in @tags {
     for edit byte in tags {

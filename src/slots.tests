@@ -43,6 +43,17 @@ test "a search passes a group that has only markers" {
   expect slots.position(try slots.find(7, _ => true)) == 16
 }
 
+test "a search ends even if its tag has passed every group" {
+  var slots = crowded(7, 100), compared = 0
+  for edit overflow in slots.overflows { overflow.add(7) }
+  found = slots.find(7, _ => {
+    compared += 1
+    false
+  })
+
+  expect found is none and compared == 100
+}
+
 test "a group that has an empty slot needs no marker" {
   var slots = crowded(7, 15)
   erase_position(edit slots, 7, 3)

@@ -10,7 +10,6 @@
 
 pub module
 
-import hint
 import ./src/sizing { Upkeep }
 import ./src/slots { Slot, Slots }
 
@@ -146,9 +145,8 @@ inline fn HashIndex.upkeep(self) -> Upkeep? {
   sizing.upkeep_for(@slots.groups(), @slots.live, @slots.markers)
 }
 
-// This is rare, so it's kept out of the callers' loops.
+// This is rare, so it isn't marked inline.
 fn HashIndex.make_room(edit self, upkeep: Upkeep, hash_of: fn(Position) -> u64) {
-  hint.no_inline()
   match upkeep {
     :grow => @slots.double(hash_of)
     :clean => @slots.clean(hash_of)

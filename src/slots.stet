@@ -4,7 +4,6 @@
 // slot. Everything here keeps one rule: each group before an entry on its path has the entry's tag
 // in its overflow. So a search can stop at the first group that doesn't.
 
-import hint
 import ./group {
   Group, Lane, Overflow, deleted, empty, empty_group, free_lanes, group_size, has_empty,
   lanes_where, lanes_with, live_lanes, no_overflow, tag_of,
@@ -79,7 +78,6 @@ pub inline fn Slots.find<Position: Number, E>(
     }
 
     if not @overflows[probe.group].has(tag_of(hash)) { return none }
-    hint.cold_path()
     probe.advance(@groups())
 
     // Overflows can outlast their entries, so every group might have this tag.

@@ -1,7 +1,8 @@
 # Notes
 
 ## Open questions
-- **Where do the hashes come from when the table grows or cleans itself?** The spec has each call supply a hash and a check, but the table keeps just one byte of a hash, which is too little to place an entry again. So the calls that add an entry also take `hash_of`, which hashes the record at a position. Storing whole hashes would avoid that, at 13 bytes a slot in place of 5.
+- **Where do the hashes come from when the table grows or cleans itself?** The spec has each call supply a hash and a check, but the table keeps too little of a hash to place every entry again. So the calls that add an entry also take `hash_of`, which hashes the record at a position. Storing whole hashes would avoid that, at 13 bytes a slot in place of 6.
+- **May a slot hold more than a position and a tag?** The spec says that the table "holds only positions", which is read here as "no keys". Each slot has one more byte, and each group of 16 has two, since time comes before memory. They make the index 22% larger, and save nearly all the hashing when it grows or cleans itself.
 - **What does find-or-reserve reserve?** Here the caller names the position that a new record would get, and the entry is made at once. The other reading is a token for a vacant slot, to be filled later, but any other change to the table would make that token stale.
 
 ## Rules that must always hold
@@ -19,3 +20,5 @@
 - A removal leaves a deletion marker only if its group has no empty slot, and a new entry can take a marker's slot.
 - A `move` or a `swap` that fails changes nothing.
 - If `insert_new` is given one key twice, both entries are kept, and `find` and `remove` may pick either.
+- Growing hashes a record at most once, in the order of their positions. Cleaning may hash one more than once, in any order.
+- Copying entries to another index in the order that `each` or `remap` visits them doesn't make them pile up there.

@@ -1,5 +1,5 @@
 # hashindex
-A hash table that holds only positions in your own storage. It lets you look up a big list of records by name without a second copy of each name. A slot is a position and a one-byte tag from the key's hash, which is 5 bytes with u32 positions. A lookup scans 16 tags at once, and only asks you about records whose tag matches.
+A hash table that holds only positions in your own storage. It lets you look up a big list of records by name without a second copy of each name. A slot is a position, a one-byte tag from the key's hash, and a byte that says where the entry belongs, which is 6 bytes with u32 positions. A lookup scans 16 tags at once, and only asks you about records whose tag matches.
 
 Add it to your program with `stet add PATH/TO/THIS/FOLDER local/hashindex`.
 
@@ -51,26 +51,33 @@ The index can't see your records, so it can't check these.
 - Use a hash whose low byte varies, since that's the tag. If strangers choose the keys, use `siphash` with a secret key. A poor hash makes the index slow, but not wrong.
 
 ## Size and speed
-The table doubles when you add an entry and live ones already take 13 of every 16 slots. If it's deletion markers that have brought it to 14 of 16, it cleans itself in the same memory. Either way, that call hashes each record once. It never shrinks.
+The table doubles when you add an entry and live ones already take 13 of every 16 slots. If it's deletion markers that have brought it to 14 of 16, it cleans itself in the same memory. With a good hash, either one hashes only about one record in 50. It never shrinks.
 
-Nanoseconds for each call, with names of 40 bytes, on one AMD EPYC core. To repeat this, build bench/ with `stet build bench/main.stet -o tmp/bench`, and run `tmp/bench 10000000`.
+[bench/load.stet](bench/load.stet) fills a list with names of 30 to 80 bytes, looks them up, replaces them, and repairs the index after a sort. These are its seconds on one core of a shared AMD EPYC, where they vary by a third from run to run. Most of the time goes to cache misses on the records and their names.
+
+| | Fill | Lookups | Turnover | Repair |
+|-|-:|-:|-:|-:|
+| 6.5 million records, 10 million lookups and replacements | 2.4 | 3.0 | 10.3 | 0.05 |
+| The same scaled to 50,000 records, 100 times | 0.7 | 1.0 | 3.1 | 0.01 |
+
+Nanoseconds for each call, with names of 40 bytes, on one AMD EPYC core. To repeat this, build bench/main.stet with `stet build bench/main.stet -o tmp/bench`, and run `tmp/bench 10000000`.
 
 | | Add | Hit | Miss | Remove and add |
 |-|-:|-:|-:|-:|
-| hashindex, 1 million names | 60 | 170 | 25 | 500 |
-| `Map<Text, u32>`, 1 million | 80 | 140 | 30 | 530 |
-| hashindex, 10 million | 120 | 210 | 70 | 650 |
-| `Map<Text, u32>`, 10 million | 220 | 160 | 60 | 680 |
+| hashindex, 1 million names | 50 | 150 | 35 | 570 |
+| `Map<Text, u32>`, 1 million | 150 | 140 | 50 | 580 |
+| hashindex, 10 million | 85 | 190 | 60 | 740 |
+| `Map<Text, u32>`, 10 million | 220 | 170 | 60 | 720 |
 
-The index of 10 million names takes 84 MB, where the Map's copies of them alone take 400 MB. While the index grows, it briefly needs nearly twice its new size.
+The index of 10 million names takes 103 MB, where the Map's copies of them alone take 400 MB. It grows by extending its lists, and not by filling a second table.
 
 ## What's proved, and what's tested
 Proved, for u32 and Int positions:
 - A record is compared only when its slot's tag is the hash's. That a tag stays with its own record is only tested.
-- Adding an entry grows the table exactly when the live entries are at capacity, however many markers there are.
+- Adding an entry grows the table exactly when the live entries are at capacity, however many markers there are. Find-or-reserve never grows it for a key that it finds.
 - Cleaning keeps the table's size, and allocates nothing apart from what `hash_of` does.
 - Freeing a slot changes no other slot, and doesn't change which groups end a search. That every other entry is therefore still found is only tested.
 
-Only tested: that lookups give the right answers, that find-or-reserve never adds a key twice, that repairs work, and that growing and cleaning keep every entry and leave no marker. The tests compare the index with a plain search of a list, with good hashes and with ones that all collide, and replace every entry in a full table of 1.7 million.
+Only tested: that lookups give the right answers, that find-or-reserve never adds a key twice, that repairs work, and that growing and cleaning keep every entry and leave no marker. The tests compare the index with a plain search of a list, with good hashes and with ones that all collide, and with a Map on thousands of names. They also replace every entry in a full table of 1.7 million.
 
 Indexes and sums that aren't proved to be in range are checked at run time.

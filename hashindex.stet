@@ -13,7 +13,7 @@ pub module
 import ./src/sizing { Upkeep }
 import ./src/slots { Slot, Slots }
 
-// A slot takes one byte more than a Position. Use Int for positions that don't fit in a u32.
+// A slot takes two bytes more than a Position. Use Int for positions that don't fit in a u32.
 pub type HashIndex<Position: Number = u32> { slots: Slots<Position> }
 
 // What `find_or_reserve` did.

@@ -227,6 +227,23 @@ test "remap follows a compaction" {
   }
 }
 
+test "each and remap reach every entry once, in a table of any size" {
+  var index = HashIndex<Int>.new(13 << each(0..=13)), asked = List<Int>()
+  keys = List.filled_by(min(index.capacity(), 5000), key => Int(key))
+  for key in keys { add(edit index, :good, key) }
+  expect positions(index) == keys
+
+  index.remap(at => {
+    asked.push(at)
+    at + 1
+  })
+
+  expect asked.sorted() == keys
+  for key in keys {
+    expect index.find(Hashing.good.of(key), at => at == key + 1) == key + 1
+  }
+}
+
 data Unreadable { position: Int }
 
 test "a closure's failure reaches the caller" {

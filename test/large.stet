@@ -1,4 +1,4 @@
-// Fills a large index exactly to its capacity, and then replaces every entry.
+// Fills a large index exactly to its capacity, replaces every entry, and then moves them all.
 import hashindex { HashIndex }
 import splitmix { mix }
 
@@ -25,6 +25,14 @@ fn main() {
   for key in u32(0)..2 * count {
     is_found = index.find(mix(key), at => at == key) is not none
     check(is_found == (key >= count), "just the new keys are found")
+  }
+
+  index.remap(at => at - count)
+  var visits = List.filled(count, 0)
+  index.each(at => { visits[at] += 1 })
+  check(visits.all(times => times == 1), "each position is visited once")
+  for position in u32(0)..count {
+    check(index.find(mix(count + position), at => at == position) == position, "each key moved")
   }
 
   Console.print("{count} replacements took {rehashed} hashes to clean up after")

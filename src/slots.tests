@@ -102,6 +102,56 @@ test "cleaning keeps every entry and no marker" (seed: u64) {
   }
 }
 
+fn tidy(edit slots: Slots<Int>, should_grow: Bool, hash_of: fn(Int) -> u64) {
+  if should_grow { slots.double(hash_of) } else { slots.clean(hash_of) }
+}
+
+test "cleaning and doubling forget the markers and overflows of entries that have gone" {
+  var slots = crowded(7, 100)
+  for position in 0..90 { erase_position(edit slots, 7, position) }
+  expect slots.markers == 90 and slots.overflows.count(overflow => overflow.has(7)) == 6
+
+  tidy(edit slots, each(false, true), _ => 7)
+  expect slots.markers == 0 and slots.overflows.all(overflow => overflow == no_overflow)
+}
+
+test "a search stops at the first group that its tag never passed" {
+  // These all have the tag 0, and are too few to fill any group.
+  var slots = Slots<Int>.new(8)
+  for key in 0..40 { slots.add(u64(key) << 8, key) }
+  for key in 40..80 {
+    hash = u64(key) << 8
+    _ = slots.find(hash, at => {
+      expect Probe(u64(at) << 8, 8).group == Probe(hash, 8).group
+      false
+    })
+  }
+}
+
+fn check_counts(slots: Slots<Int>) {
+  expect slots.live == slots.tags.sum(tags => tags.count(byte => byte < 254))
+  expect slots.markers == slots.tags.sum(tags => tags.count(byte => byte == 254))
+}
+
+test "the counts agree with the tag bytes through every kind of change" (seed: u64) {
+  var rng = random.new(seed), slots = Slots<Int>.new(2), hashes = List<u64>()
+  for round in 0..6 {
+    while slots.live < 15 * slots.groups() {
+      hash = seed +% u64(rng.below(20))
+      if not slots.add_if_plainly_new(hash, hashes.size) { slots.add(hash, hashes.size) }
+      hashes.push(hash)
+    }
+
+    check_counts(slots)
+    slots.remap(at => if rng.below(3) == 0 { none } else { at })
+    check_counts(slots)
+
+    // Every third round leaves its markers for new entries to take.
+    if round % 3 != 0 { tidy(edit slots, round % 3 == 1, at => hashes[at]) }
+    check_counts(slots)
+  }
+}
+
 test "entries that are copied from a large table don't pile up in a small one" {
   var large = Slots<Int>.new(1024), visited = List<Int>(), counts = [0; 16]
   for key in 0..1024 * 13 { large.add(u64(key), key) }

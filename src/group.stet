@@ -35,6 +35,9 @@ pub Lanes is Iterator {
       @includes(lane) == ((old self).includes(lane) and result != lane)
     }
 
+    // A loop over the lanes ends.
+    claim result is none or @bits < old @bits
+
     lane = try @lowest()
     @bits &= @bits - 1
     lane
@@ -42,10 +45,17 @@ pub Lanes is Iterator {
 }
 
 pub fn Lanes.lowest(self) -> Lane? {
+  claim if result is some(lane) { @includes(lane) }
+  claim every lane in 0..group_size {
+    not @includes(lane) or result is some(first) and first <= lane
+  }
+
   if @bits == 0 { none } else { @bits.trailing_zeros() }
 }
 
 pub inline fn lanes_where(is_wanted: fn(Lane) -> Bool) -> Lanes {
+  claim every lane in 0..group_size { result.includes(lane) == is_wanted(lane) }
+
   Lanes { bits: masks.bitmask_x16(is_wanted) }
 }
 
@@ -81,6 +91,15 @@ pub type Overflow { bits: u16 }
 
 pub const no_overflow = Overflow { bits: 0 }
 
+claim every tag: u8 { not no_overflow.has(tag) }
+
 pub inline fn Overflow.has(self, tag: u8) -> Bool { (u32(@bits) >> Int(tag % 16)) & 1 != 0 }
 
-pub inline fn Overflow.add(edit self, tag: u8) { @bits |= u16(1) << Int(tag % 16) }
+pub inline fn Overflow.add(edit self, tag: u8) {
+  // It keeps the tags that it had, and gains only those that share this one's bit.
+  claim every other: u8 {
+    @has(other) == ((old self).has(other) or other % 16 == tag % 16)
+  }
+
+  @bits |= u16(1) << Int(tag % 16)
+}

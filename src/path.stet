@@ -1,5 +1,7 @@
 // The path that each hash takes through a table's groups. The first of them is its home.
 
+part proofs/path
+
 // A place on a hash's path. Its strides are 1, 2, 3 and so on, which visit every group once when
 // their number is a power of two.
 pub data Probe { group: Size, stride: Size, turns: Turns }
@@ -18,13 +20,26 @@ inline fn mixed(hash: u64) -> u64 {
 }
 
 pub inline fn Probe.new(hash: u64, groups: Size) -> Probe {
+  require groups > 0
+  claim result.group < groups and result.stride == 0
+  claim result.is_on_path(hash, groups)
+
   bits = mixed(hash)
   spare_bits = bits *% u64(groups)
+  proof starts_at_home(hash, groups)
+  proof product_has_home_and_spare(hash, groups)
+  proof fresh_turns_fit(spare_bits)
   Probe { group: Int(bits.mul_high(u64(groups))), stride: 0, turns: u8(spare_bits >> 58) | 1 }
 }
 
 pub inline fn Probe.advance(edit self, groups: Size) {
   require groups.is_power_of_two()
+  claim @group < groups and @stride == old @stride + 1
+  claim every hash: u64 {
+    if (old self).is_on_path(hash, groups) { @is_on_path(hash, groups) }
+  } by {
+    next_group(hash, old @stride, groups)
+  }
 
   @stride += 1
   @group = (@group + @stride) & (groups - 1)
@@ -52,7 +67,18 @@ pub inline fn later_turns(clue: Clue) -> Turns { clue % next_turn * 2 }
 
 // Returns the start of the path of an entry in this group, or none if it has come too far to tell.
 pub inline fn retrace(group: Size, clue: Clue, groups: Size) -> Probe? {
-  require groups.is_power_of_two()
+  require groups.is_power_of_two(), group < groups
+  claim (result is none) == (clue >= 3 * one_stride)
+  claim if result is some(home) { home.group < groups and home.stride == 0 }
+
+  // A clue leads back to its entry's home.
+  claim every hash: u64 {
+    if clue_fits(clue, group, hash, groups) and result is some(home) {
+      home.is_on_path(hash, groups)
+    }
+  } by {
+    back_to_home(hash, clue / one_stride, groups)
+  }
 
   strides = Int(clue / one_stride)
   if strides == max_strides { return none }
@@ -65,7 +91,16 @@ pub inline fn retrace(group: Size, clue: Clue, groups: Size) -> Probe? {
 
 // The same, for once the table has doubled. It's also none if the entry has used up its turns.
 pub inline fn retrace_doubled(group: Size, clue: Clue, groups: Size) -> Probe? {
-  require groups.is_power_of_two()
+  require groups.is_power_of_two(), group < groups <= 1 << 55
+  claim (result is none) == (clue >= 3 * one_stride or not has_turn(clue))
+  claim if result is some(home) { home.group < 2 * groups and home.stride == 0 }
+  claim every hash: u64 {
+    if clue_fits(clue, group, hash, groups) and result is some(home) {
+      home.is_on_path(hash, 2 * groups)
+    }
+  } by {
+    turn_is_right(clue, hash, groups)
+  }
 
   if not has_turn(clue) { return none }
   home = try retrace(group, clue, groups)
@@ -81,4 +116,66 @@ pub inline fn retrace_doubled(group: Size, clue: Clue, groups: Size) -> Probe? {
 // small one. `count` has to be a power of two.
 pub inline fn scattered(step: Size, count: Size) -> Size {
   Int(u64(step).reverse_bits().mul_high(u64(count)))
+}
+
+// The claims are written in terms of these definitions, which are never compiled.
+
+spec fn home_of(hash: u64, groups: Int) -> Int {
+  opaque
+
+  require groups > 0
+  claim 0 <= result < groups
+
+  Int(mixed(hash)) * groups / (1 << 64)
+}
+
+// What's left of a hash once its home has been chosen.
+spec fn spare_of(hash: u64, groups: Int) -> Int {
+  opaque
+
+  require groups > 0
+  claim 0 <= result < 1 << 64
+
+  Int(mixed(hash)) * groups % (1 << 64)
+}
+
+spec fn distance(strides: Int) -> Int { strides * (strides + 1) / 2 }
+
+// Where a hash's path is after this many strides.
+pub spec fn group_at(hash: u64, strides: Int, groups: Int) -> Int {
+  opaque
+
+  require strides >= 0, groups > 0
+  claim 0 <= result < groups
+
+  (home_of(hash, groups) + distance(strides)) % groups
+}
+
+// The turns that come before the end mark are the top bits of `spare`.
+spec fn turns_fit(turns: Int, spare: Int) -> Bool {
+  opaque
+
+  top = spare / (1 << 58)
+  turns == top / 2 * 2 + 1
+    or turns == top / 4 * 4 + 2
+    or turns == top / 8 * 8 + 4
+    or turns == top / 16 * 16 + 8
+    or turns == top / 32 * 32 + 16
+    or turns == 32
+}
+
+pub spec fn Probe.is_on_path(self, hash: u64, groups: Int) -> Bool {
+  groups > 0
+    and @group == group_at(hash, @stride, groups)
+    and turns_fit(@turns, spare_of(hash, groups))
+}
+
+// Whether a clue is true of an entry that has this hash, and is in this group.
+pub spec fn clue_fits(clue: Clue, group: Int, hash: u64, groups: Int) -> Bool {
+  opaque
+
+  strides = clue / one_stride
+  groups > 0
+    and (strides == max_strides or group == group_at(hash, strides, groups))
+    and turns_fit(clue % one_stride, spare_of(hash, groups))
 }

@@ -1,0 +1,103 @@
+// Lemmas about paths and clues.
+
+part of path
+
+pub proof fn probe_leaves_true_clue(probe: Probe, hash: u64, groups: Int) {
+  require probe.is_on_path(hash, groups)
+  claim clue_fits(probe.clue(), probe.group, hash, groups)
+}
+
+pub proof fn at_home_unless_displaced(clue: Clue, group: Int, hash: u64, groups: Int) {
+  claim if clue_fits(clue, group, hash, groups) and not is_displaced(clue) {
+    groups > 0 and group == group_at(hash, 0, groups)
+  }
+}
+
+// When the table doubles, an entry that was at home is at home in the half that its clue names.
+pub proof fn split_leaves_true_clue(clue: Clue, group: Int, hash: u64, groups: Int) {
+  require groups > 0
+  claim if clue_fits(clue, group, hash, groups) and has_turn(clue) and not is_displaced(clue) {
+    clue_fits(later_turns(clue), 2 * group + Int(goes_to_upper_half(clue)), hash, 2 * groups)
+  }
+
+  turn_is_right(clue, hash, groups)
+}
+
+proof fn turn_is_right(clue: Clue, hash: u64, groups: Int) {
+  require groups > 0
+  claim if turns_fit(clue % one_stride, spare_of(hash, groups)) and has_turn(clue) {
+    group_at(hash, 0, 2 * groups) == 2 * group_at(hash, 0, groups) + Int(goes_to_upper_half(clue))
+      and turns_fit(later_turns(clue), spare_of(hash, 2 * groups))
+  }
+
+  starts_at_home(hash, groups)
+  starts_at_home(hash, 2 * groups)
+  doubling_takes_a_spare_bit(hash, groups)
+  prove goes_to_upper_half(clue) == (clue % 64 >= 32)
+  turns_shift(clue % one_stride, spare_of(hash, groups))
+}
+
+proof fn turns_shift(turns: Int, spare: Int) {
+  require 0 <= spare < 1 << 64
+  claim if turns_fit(turns, spare) and turns != 32 {
+    turns / 32 == spare / (1 << 63) and turns_fit(turns % 32 * 2, 2 * spare % (1 << 64))
+  }
+
+  unfold turns_fit(turns, spare)
+  unfold turns_fit(turns % 32 * 2, 2 * spare % (1 << 64))
+  cases spare / (1 << 58)
+}
+
+proof fn doubling_takes_a_spare_bit(hash: u64, groups: Int) {
+  require groups > 0
+  claim home_of(hash, 2 * groups) == 2 * home_of(hash, groups) + spare_of(hash, groups) / (1 << 63)
+  claim spare_of(hash, 2 * groups) == 2 * spare_of(hash, groups) % (1 << 64)
+}
+
+proof fn product_has_home_and_spare(hash: u64, groups: Size) {
+  require groups > 0
+  claim mixed(hash).mul_high(u64(groups)) == home_of(hash, groups)
+  claim mixed(hash) *% u64(groups) == spare_of(hash, groups)
+}
+
+proof fn fresh_turns_fit(spare: u64) {
+  claim turns_fit(u8(spare >> 58) | 1, Int(spare))
+
+  prove u8(spare >> 58) | 1 == u8(spare >> 58) / 2 * 2 + 1 by bits
+}
+
+proof fn starts_at_home(hash: u64, groups: Int) {
+  require groups > 0
+  claim group_at(hash, 0, groups) == home_of(hash, groups)
+}
+
+proof fn next_group(hash: u64, strides: Int, groups: Int) {
+  require strides >= 0, groups > 0
+  claim group_at(hash, strides + 1, groups)
+    == (group_at(hash, strides, groups) + strides + 1) % groups
+
+  prove distance(strides + 1) == distance(strides) + strides + 1
+
+  add_to_remainder(home_of(hash, groups) + distance(strides), strides + 1, groups)
+}
+
+proof fn add_to_remainder(a: Int, b: Int, n: Int) {
+  require a >= 0, b >= 0, n > 0
+  claim (a % n + b) % n == (a + b) % n
+
+  division_is_unique(a + b, n, a / n + (a % n + b) / n, (a % n + b) % n)
+}
+
+proof fn back_to_home(hash: u64, strides: Int, groups: Size) {
+  require 0 <= strides <= 3, groups.is_power_of_two()
+  claim (group_at(hash, strides, groups) - distance(strides)) & (groups - 1)
+    == group_at(hash, 0, groups)
+
+  starts_at_home(hash, groups)
+  mask_undoes_sum(Size(home_of(hash, groups)), Size(distance(strides)), groups)
+}
+
+proof fn mask_undoes_sum(a: Size, b: Size, n: Size) {
+  require n.is_power_of_two(), a < n
+  claim (((a + b) & (n - 1)) - b) & (n - 1) == a by bits
+}

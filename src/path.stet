@@ -113,9 +113,35 @@ pub inline fn retrace_doubled(group: Size, clue: Clue, groups: Size) -> Probe? {
 
 // Which of a table's `count` parts a walk visits at each step. The steps so far are always spread
 // evenly, or else entries that a caller copies from a large table would pile up at the start of a
-// small one. `count` has to be a power of two.
+// small one.
 pub inline fn scattered(step: Size, count: Size) -> Size {
+  require count > 0
+  claim result < count by { high_half_is_smaller(u64(step).reverse_bits(), count) }
+
   Int(u64(step).reverse_bits().mul_high(u64(count)))
+}
+
+// A walk visits every part exactly once, since the part tells the step.
+pub proof fn scattering_undoes_itself(step: Size, count: Size) {
+  require count.is_power_of_two(), step < count
+  claim scattered(scattered(step, count), count) == step
+
+  width = count.trailing_zeros()
+  if width > 0 {
+    scattering_reverses_bits(step, count, width)
+    scattering_reverses_bits(scattered(step, count), count, width)
+    reversing_undoes_itself(u64(step), width)
+  }
+}
+
+// How many strides a hash's path takes to reach a group. It reaches every one in a single lap.
+pub spec fn strides_to(hash: u64, group: Int, groups: Size) -> Int {
+  opaque
+
+  require groups.is_power_of_two(), 0 <= group < groups
+  claim 0 <= result < groups and group_at(hash, result, groups) == group
+
+  strides_between(home_of(hash, groups), group, groups.trailing_zeros())
 }
 
 // The claims are written in terms of these definitions, which are never compiled.

@@ -101,3 +101,79 @@ proof fn mask_undoes_sum(a: Size, b: Size, n: Size) {
   require n.is_power_of_two(), a < n
   claim (((a + b) & (n - 1)) - b) & (n - 1) == a by bits
 }
+
+// In a table of 2^width groups. The answer for a table of half that size either lands on the group,
+// or half a table away from it, and in that case its mirror image lands on the group.
+spec fn strides_between(home: Int, group: Int, width: Int) -> Int {
+  opaque
+
+  require home >= 0, width >= 0, 0 <= group < 1 << width
+  decreases width
+  claim 0 <= result < 1 << width and (home + distance(result)) % (1 << width) == group
+
+  if width == 0 { return 0 }
+  half = 1 << (width - 1)
+  strides = strides_between(home, group % half, width - 1)
+  prove 1 << width == 2 * half
+  proof one_of_a_pair_lands(home, group, strides, half)
+  if (home + distance(strides)) % (2 * half) == group { strides } else { 2 * half - 1 - strides }
+}
+
+proof fn one_of_a_pair_lands(home: Int, group: Int, strides: Int, half: Int) {
+  require home >= 0, 0 <= strides < half, 0 <= group < 2 * half
+  require (home + distance(strides)) % half == group % half
+  claim (home + distance(strides)) % (2 * half) == group
+    or (home + distance(2 * half - 1 - strides)) % (2 * half) == group
+
+  near = home + distance(strides)
+  far = home + distance(2 * half - 1 - strides)
+  distance_is_whole(strides)
+  distance_is_whole(2 * half - 1 - strides)
+  prove far == near + (2 * half - 2 * strides - 1) * half
+  halves = near / half - group / half
+  prove near == halves * half + group
+  if halves % 2 == 0 {
+    even_halves_vanish(near, halves, half, group)
+  } else {
+    even_halves_vanish(far, halves + 2 * half - 2 * strides - 1, half, group)
+  }
+}
+
+proof fn even_halves_vanish(total: Int, halves: Int, half: Int, rest: Int) {
+  require total >= 0, halves % 2 == 0, 0 <= rest < 2 * half, total == halves * half + rest
+  claim total % (2 * half) == rest
+
+  division_is_unique(total, 2 * half, halves / 2, rest)
+}
+
+proof fn distance_is_whole(strides: Int) {
+  require strides >= 0
+  claim distance(strides) >= 0 and 2 * distance(strides) == strides * (strides + 1)
+
+  if strides > 0 { distance_is_whole(strides - 1) }
+}
+
+proof fn scattering_reverses_bits(step: Size, count: Size, width: Int) {
+  require 1 <= width < 64, count == 1 << width
+  claim scattered(step, count) == u64(step).reverse_bits() >> (64 - width)
+
+  high_half_is_shift(u64(step).reverse_bits(), width)
+  prove u64(count) == u64(1) << width
+}
+
+proof fn high_half_is_shift(bits: u64, width: Int) {
+  require 1 <= width < 64
+  claim bits.mul_high(u64(1) << width) == bits >> (64 - width) by { cases width }
+}
+
+proof fn high_half_is_smaller(bits: u64, count: Size) {
+  require count > 0
+  claim bits.mul_high(u64(count)) < count
+
+  quotient_bound(Int(bits) * count, 1 << 64, count)
+}
+
+proof fn reversing_undoes_itself(bits: u64, width: Int) {
+  require 1 <= width < 64, bits < u64(1) << width
+  claim (bits.reverse_bits() >> (64 - width)).reverse_bits() >> (64 - width) == bits by bits
+}

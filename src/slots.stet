@@ -4,17 +4,26 @@
 // slot. Everything here keeps one rule: each group before an entry on its path has the entry's tag
 // in its overflow. So a search can stop at the first group that doesn't.
 
+part soundness
+
 import ./group {
   Group, Lane, Overflow, deleted, empty, empty_group, free_lanes, group_size, has_empty,
   lanes_where, lanes_with, live_lanes, no_overflow, tag_of,
 }
 import ./path {
-  Clue, Probe, Turns, goes_to_upper_half, has_turn, is_displaced, later_turns, retrace,
-  retrace_doubled, scattered,
+  Clue, Probe, Turns, clue_fits, group_at, goes_to_upper_half, has_turn, is_displaced, later_turns,
+  retrace, retrace_doubled, scattered,
 }
 
 // A walk over the table takes this many neighboring groups together.
 const run_size = 8
+
+// Only the position takes any memory. The hash that it was added under is there for the proofs.
+pub data Entry<Position: Number> { position: Position, hash: ProofOnly<u64> }
+
+inline fn Entry.new(hash: u64, position: Position) -> Entry<Position> {
+  Entry { position, hash: proof_only(hash) }
+}
 
 // Each part of a group has its own list, so that the small parts that searches read can stay in the
 // cache. No search reads the clues.
@@ -22,26 +31,26 @@ pub type Slots<Position: Number> {
   pub readonly tags: List<Group>,
   pub readonly overflows: List<Overflow>,
   pub readonly clues: List<[Clue; group_size]>,
-  pub readonly positions: List<[Position; group_size]>,
+  pub readonly entries: List<[Entry<Position>; group_size]>,
   pub readonly live: Size,
   pub readonly markers: Size,
 }
   where tags.size.is_power_of_two()
     and overflows.size == tags.size
     and clues.size == tags.size
-    and positions.size == tags.size
+    and entries.size == tags.size
 
 pub data Slot { group: Size, lane: Lane }
 
 pub fn Slots.new(groups: Size) -> Slots<Position> {
   require groups.is_power_of_two()
 
-  unused: Position = 0
+  unused = Entry<Position>.new(0, 0)
   Slots {
     tags: List.filled(groups, empty_group),
     overflows: List.filled(groups, no_overflow),
     clues: List.filled(groups, [u8(0); group_size]),
-    positions: List.filled(groups, [unused; group_size]),
+    entries: List.filled(groups, [unused; group_size]),
     live: 0,
     markers: 0,
   }
@@ -49,10 +58,14 @@ pub fn Slots.new(groups: Size) -> Slots<Position> {
 
 pub fn Slots.groups(self) -> Size { @tags.size }
 
-pub fn Slots.position(self, slot: Slot) -> Position { @positions[slot.group][slot.lane] }
+pub fn Slots.position(self, slot: Slot) -> Position {
+  require slot.group < @groups()
+
+  @entries[slot.group][slot.lane].position
+}
 
 pub fn Slots.set_position(edit self, slot: Slot, position: Position) {
-  @positions[slot.group][slot.lane] = position
+  @entries[slot.group][slot.lane].position = position
 }
 
 // Returns the first slot on the hash's path that has its tag, and a position that matches.
@@ -61,16 +74,43 @@ pub inline fn Slots.find<Position: Number, E>(
   hash: u64,
   matches: fn(Position) -> Bool fails E,
 ) -> Slot? fails E {
+  claim if succeeds and result is some(slot) { slot.group < @groups() }
+  claim if succeeds and result is some(slot) { @tags[slot.group][slot.lane] == tag_of(hash) }
+  claim if succeeds and result is some(slot) { matches(@position(slot)) returns true }
+
+  // It gives up only once it has tried every slot with that tag that's within its reach.
+  claim if succeeds and result is none {
+    every group in 0..@groups() {
+      if reaches(@overflows, hash, group) { @rejects(group, hash, matches) }
+    }
+  }
+
+  // And it goes no further than that.
+  claim before Slots.compare(_, slot, _, _) { reaches(@overflows, hash, slot.group) }
+
   var probe = Probe(hash, @groups())
   loop {
+    invariant probe.group < @groups() and probe.stride < @groups()
+    invariant probe.is_on_path(hash, @groups()) and passes(@overflows, hash, probe.stride)
+    invariant every stride in 0..probe.stride {
+      @rejects(group_at(hash, stride, @groups()), hash, matches)
+    }
+
+    prove reaches(@overflows, hash, probe.group)
     tags = @tags[probe.group]
 
     // These overlap the cache misses, which makes a hit in a large table a quarter faster.
-    @positions.prefetch(probe.group)
+    @entries.prefetch(probe.group)
     @overflows.prefetch(probe.group)
     for lane in lanes_with(tags, tag_of(hash)) {
       invariant every left in 0..group_size {
         if _rest.includes(left) { tags[left] == tag_of(hash) }
+      }
+
+      invariant every done in 0..group_size {
+        if tags[done] == tag_of(hash) and not _rest.includes(done) {
+          matches(@entries[probe.group][done].position) returns false
+        }
       }
 
       slot = Slot { group: probe.group, lane }
@@ -98,18 +138,18 @@ inline fn Slots.compare<Position: Number, E>(
 }
 
 // Returns the byte that the slot had.
-inline fn Slots.write(edit self, probe: Probe, lane: Lane, tag: u8, position: Position) -> u8 {
+inline fn Slots.write(edit self, probe: Probe, lane: Lane, tag: u8, entry: Entry<Position>) -> u8 {
   @clues[probe.group][lane] = probe.clue()
-  @positions[probe.group][lane] = position
+  @entries[probe.group][lane] = entry
   replace(edit @tags[probe.group][lane], tag)
 }
 
 // Puts an entry in the first free slot on its path, and returns the byte that the slot had.
-inline fn Slots.place(edit self, home: Probe, tag: u8, position: Position) -> u8 {
+inline fn Slots.place(edit self, home: Probe, tag: u8, entry: Entry<Position>) -> u8 {
   var probe = home
   loop {
     if free_lanes(@tags[probe.group]).lowest() is some(lane) {
-      return @write(probe, lane, tag, position)
+      return @write(probe, lane, tag, entry)
     }
 
     @overflows[probe.group].add(tag)
@@ -119,7 +159,7 @@ inline fn Slots.place(edit self, home: Probe, tag: u8, position: Position) -> u8
 
 // Some slot has to be free.
 pub inline fn Slots.add(edit self, hash: u64, position: Position) {
-  @count_entry(@place(Probe(hash, @groups()), tag_of(hash), position))
+  @count_entry(@place(Probe(hash, @groups()), tag_of(hash), Entry(hash, position)))
 }
 
 // Adds an entry if its home has room, and shows that a search would compare no record. That's so
@@ -127,10 +167,10 @@ pub inline fn Slots.add(edit self, hash: u64, position: Position) {
 pub inline fn Slots.add_if_plainly_new(edit self, hash: u64, position: Position) -> Bool {
   (home, tag) = (Probe(hash, @groups()), tag_of(hash))
   tags = @tags[home.group]
-  @positions.prefetch(home.group)
+  @entries.prefetch(home.group)
   if lanes_with(tags, tag).lowest() is not none or @overflows[home.group].has(tag) { return false }
   lane = free_lanes(tags).lowest() else return false
-  @count_entry(@write(home, lane, tag, position))
+  @count_entry(@write(home, lane, tag, Entry(hash, position)))
   true
 }
 
@@ -155,7 +195,7 @@ pub inline fn Slots.erase(edit self, slot: Slot) {
   }
 
   claim identical(@overflows, old @overflows)
-  claim identical(@clues, old @clues) and identical(@positions, old @positions)
+  claim identical(@clues, old @clues) and identical(@entries, old @entries)
 
   needs_marker = not has_empty(@tags[slot.group])
   @tags[slot.group][slot.lane] = if needs_marker { deleted } else { empty }
@@ -170,7 +210,7 @@ inline fn Slots.run_at(self, step: Size) -> (Size, Size) {
   upcoming = run_size * scattered(step + 1, @runs())
   for offset in 0..run_size {
     @tags.prefetch(upcoming + offset)
-    @positions.prefetch(upcoming + offset)
+    @entries.prefetch(upcoming + offset)
   }
 
   start = run_size * scattered(step, @runs())
@@ -181,7 +221,7 @@ pub fn Slots.each<Position: Number, E>(self, visit: fn(Position) fails E) fails 
   for step in 0..@runs() {
     (start, end) = @run_at(step)
     for group in start..end {
-      for lane in live_lanes(@tags[group]) { visit(@positions[group][lane]) }
+      for lane in live_lanes(@tags[group]) { visit(@entries[group][lane].position) }
     }
   }
 }
@@ -203,23 +243,23 @@ pub fn Slots.remap(edit self, new_position: fn(Position) -> Position?) {
 }
 
 // An entry that has been taken out, to be placed again.
-data Stray<Position: Number> { home: Size, turns: Turns, tag: u8, position: Position }
+data Stray<Position: Number> { home: Size, turns: Turns, tag: u8, entry: Entry<Position> }
 
 // Doubles the table where it is. Most entries are at home, and go to the same lane of one of its
 // halves. The others are placed again afterward.
 pub fn Slots.double(edit self, hash_of: fn(Position) -> u64) {
   groups = @groups()
-  var strays = List<Stray<Position>>(), to_hash = List<Position>()
+  var strays = List<Stray<Position>>(), to_hash = List<Entry<Position>>()
   @add_groups()
 
   // Going backward, a group's halves only overwrite groups that have been split already.
   for group in reverse 0..groups {
     (tags, clues) = (@tags[group], @clues[group])
     for lane in lanes_where(at => (tags[at] < deleted) & (not can_split(clues[at]))) {
-      (tag, position) = (tags[lane], @positions[group][lane])
+      (tag, entry) = (tags[lane], @entries[group][lane])
       match retrace_doubled(group, clues[lane], groups) {
-        some(home) => strays.push(Stray { home: home.group, turns: home.turns, tag, position })
-        none => to_hash.push(position)
+        some(home) => strays.push(Stray { home: home.group, turns: home.turns, tag, entry })
+        none => to_hash.push(entry)
       }
     }
 
@@ -230,23 +270,23 @@ pub fn Slots.double(edit self, hash_of: fn(Position) -> u64) {
   @overflows.fill(no_overflow)
   for stray in reverse strays {
     home = Probe { group: stray.home, stride: 0, turns: stray.turns }
-    _ = @place(home, stray.tag, stray.position)
+    _ = @place(home, stray.tag, stray.entry)
   }
 
   // Reading the records in their own order, and not the table's, saves cache misses.
-  to_hash.sort()
-  for position in to_hash {
-    hash = hash_of(position)
-    _ = @place(Probe(hash, @groups()), tag_of(hash), position)
+  to_hash.sort_by(entry => entry.position)
+  for entry in to_hash {
+    hash = hash_of(entry.position)
+    _ = @place(Probe(hash, @groups()), tag_of(hash), Entry(hash, entry.position))
   }
 }
 
 fn Slots.add_groups(edit self) {
-  unused: Position = 0
+  unused = Entry<Position>.new(0, 0)
   double_list(edit @tags, empty_group)
   double_list(edit @overflows, no_overflow)
   double_list(edit @clues, [u8(0); group_size])
-  double_list(edit @positions, [unused; group_size])
+  double_list(edit @entries, [unused; group_size])
 }
 
 fn double_list<T: Plain>(edit items: List<T>, filler: T) {
@@ -258,7 +298,7 @@ inline fn can_split(clue: Clue) -> Bool { has_turn(clue) & (not is_displaced(clu
 
 // Shares out a group's entries between its two halves, and drops those that can't be split.
 inline fn Slots.split(edit self, group: Size) {
-  (tags, clues, positions) = (@tags[group], @clues[group], @positions[group])
+  (tags, clues, entries) = (@tags[group], @clues[group], @entries[group])
   var lower = empty_group, upper = empty_group, new_clues = clues
   for lane in 0..group_size {
     tag = if (tags[lane] < deleted) & can_split(clues[lane]) { tags[lane] } else { empty }
@@ -270,7 +310,7 @@ inline fn Slots.split(edit self, group: Size) {
   for half in 0..2 {
     @tags[2 * group + half] = if half == 0 { lower } else { upper }
     @clues[2 * group + half] = new_clues
-    @positions[2 * group + half] = positions
+    @entries[2 * group + half] = entries
   }
 }
 
@@ -293,10 +333,10 @@ pub fn Slots.clean(edit self, hash_of: fn(Position) -> u64) {
   for group in 0..@groups() {
     (tags, clues) = (@tags[group], @clues[group])
     for lane in lanes_where(at => (tags[at] < deleted) & is_displaced(clues[at])) {
-      position = @positions[group][lane]
-      home = retrace(group, clues[lane], @groups()) else Probe(hash_of(position), @groups())
+      entry = @entries[group][lane]
+      home = retrace(group, clues[lane], @groups()) else Probe(hash_of(entry.position), @groups())
       @tags[group][lane] = empty
-      _ = @place(home, tags[lane], position)
+      _ = @place(home, tags[lane], entry)
     }
   }
 }

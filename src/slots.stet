@@ -4,7 +4,7 @@
 // slot. Everything here keeps one rule: each group before an entry on its path has the entry's tag
 // in its overflow. So a search can stop at the first group that doesn't.
 
-part soundness
+part soundness, proofs/counts, proofs/reach
 
 import ./group {
   Group, Lane, Overflow, deleted, empty, empty_group, free_lanes, group_size, has_empty,
@@ -12,7 +12,7 @@ import ./group {
 }
 import ./path {
   Clue, Probe, Turns, clue_fits, group_at, goes_to_upper_half, has_turn, is_displaced, later_turns,
-  retrace, retrace_doubled, scattered,
+  probe_leaves_true_clue, strides_to, at_home_unless_displaced, retrace, retrace_doubled, scattered,
 }
 
 // A walk over the table takes this many neighboring groups together.
@@ -44,6 +44,12 @@ pub data Slot { group: Size, lane: Lane }
 
 pub fn Slots.new(groups: Size) -> Slots<Position> {
   require groups.is_power_of_two()
+  claim result.groups() == groups and result.live == 0 and result.markers == 0
+  claim every kind: Kind<Position> { result.count(kind) == 0 } by {
+    count_is_positive(result, kind)
+  }
+
+  claim result.is_sound()
 
   unused = Entry<Position>.new(0, 0)
   Slots {
@@ -65,7 +71,15 @@ pub fn Slots.position(self, slot: Slot) -> Position {
 }
 
 pub fn Slots.set_position(edit self, slot: Slot, position: Position) {
+  require slot.group < @groups()
+  claim @is_same_except(old self, slot) and identical(@tags, old @tags)
+  claim @live == old @live and @markers == old @markers
+  claim @entry(slot) == Entry((old self).entry(slot).hash, position)
+  claim @counts_follow(old self, slot)
+  claim if (old self).is_sound() { @is_sound() }
+
   @entries[slot.group][slot.lane].position = position
+  proof one_slot_changes_counts(old self, self, slot)
 }
 
 // Returns the first slot on the hash's path that has its tag, and a position that matches.
@@ -139,37 +153,115 @@ inline fn Slots.compare<Position: Number, E>(
 
 // Returns the byte that the slot had.
 inline fn Slots.write(edit self, probe: Probe, lane: Lane, tag: u8, entry: Entry<Position>) -> u8 {
+  spec slot = Slot { group: probe.group, lane }
+
+  require probe.group < @groups()
+  claim @is_same_except(old self, slot) and identical(@overflows, old @overflows)
+  claim @live == old @live and @markers == old @markers
+  claim result == (old self).byte(slot) and @byte(slot) == tag and @entry(slot) == entry
+  claim @clues[probe.group][lane] == probe.clue()
+  claim @counts_follow(old self, slot)
+
   @clues[probe.group][lane] = probe.clue()
   @entries[probe.group][lane] = entry
-  replace(edit @tags[probe.group][lane], tag)
+  replaced = replace(edit @tags[probe.group][lane], tag)
+  proof one_slot_changes_counts(old self, self, slot)
+  replaced
+}
+
+// Returns the first free slot on a path, and adds the tag to the overflow of each group before it.
+inline fn find_room(
+  tags: [Group],
+  edit overflows: [Overflow],
+  home: Probe,
+  tag: u8,
+) -> (Probe, Lane) {
+  require tags.size.is_power_of_two(), overflows.size == tags.size
+  require home.group < tags.size, home.stride == 0
+  claim result.0.group < tags.size
+  claim tags[result.0.group][result.1] >= deleted
+  claim only_gained(old overflows, overflows)
+  claim every group in 0..tags.size {
+    is_full(tags[group]) or overflows[group] == (old overflows)[group]
+  }
+
+  claim every hash: u64 {
+    if home.is_on_path(hash, tags.size) and tag == tag_of(hash) {
+      result.0.is_on_path(hash, tags.size) and reaches(overflows, hash, result.0.group)
+    }
+  }
+
+  var probe = home
+  loop {
+    invariant probe.group < tags.size and probe.stride < tags.size
+    invariant only_gained(old overflows, overflows)
+    invariant every group in 0..tags.size {
+      is_full(tags[group]) or overflows[group] == (old overflows)[group]
+    }
+
+    invariant every hash: u64 {
+      if home.is_on_path(hash, tags.size) and tag == tag_of(hash) {
+        probe.is_on_path(hash, tags.size) and passes(overflows, hash, probe.stride)
+      }
+    }
+
+    decreases tags.size - probe.stride
+
+    if free_lanes(tags[probe.group]).lowest() is some(lane) { return (probe, lane) }
+    overflows[probe.group].add(tag)
+    probe.advance(tags.size)
+    if probe.stride == tags.size { panic("the table has no free slot") }
+  }
 }
 
 // Puts an entry in the first free slot on its path, and returns the byte that the slot had.
 inline fn Slots.place(edit self, home: Probe, tag: u8, entry: Entry<Position>) -> u8 {
-  var probe = home
-  loop {
-    if free_lanes(@tags[probe.group]).lowest() is some(lane) {
-      return @write(probe, lane, tag, entry)
-    }
-
-    @overflows[probe.group].add(tag)
-    probe.advance(@groups())
+  require home.group < @groups(), home.stride == 0
+  claim @groups() == (old self).groups() and @live == old @live and @markers == old @markers
+  claim if home.is_on_path(entry.hash, @groups()) and tag == tag_of(entry.hash) {
+    @has_placed(old self, entry, result)
   }
+
+  (probe, lane) = find_room(@tags, edit @overflows, home, tag)
+  proof gains_keep_reach(old @overflows, @overflows)
+  proof if probe.is_on_path(entry.hash, @groups()) {
+    probe_leaves_true_clue(probe, entry.hash, @groups())
+  }
+
+  @write(probe, lane, tag, entry)
+}
+
+inline fn Slots.place_by_hash(edit self, hash: u64, position: Position) -> u8 {
+  claim @groups() == (old self).groups() and @live == old @live and @markers == old @markers
+  claim @has_placed(old self, Entry(hash, position), result)
+
+  @place(Probe(hash, @groups()), tag_of(hash), Entry(hash, position))
 }
 
 // Some slot has to be free.
 pub inline fn Slots.add(edit self, hash: u64, position: Position) {
-  @count_entry(@place(Probe(hash, @groups()), tag_of(hash), Entry(hash, position)))
+  claim @has_added(old self, Entry(hash, position))
+
+  @count_entry(@place_by_hash(hash, position))
 }
 
 // Adds an entry if its home has room, and shows that a search would compare no record. That's so
 // for most new keys. Returns whether it did.
 pub inline fn Slots.add_if_plainly_new(edit self, hash: u64, position: Position) -> Bool {
+  claim if result { @has_added(old self, Entry(hash, position)) } else { identical(self, old self) }
+
+  // No slot that a search could reach had the tag.
+  claim every group in 0..(old self).groups() {
+    if result and reaches(old @overflows, hash, group) { not (old @tags)[group].has(tag_of(hash)) }
+  }
+
   (home, tag) = (Probe(hash, @groups()), tag_of(hash))
   tags = @tags[home.group]
   @entries.prefetch(home.group)
   if lanes_with(tags, tag).lowest() is not none or @overflows[home.group].has(tag) { return false }
   lane = free_lanes(tags).lowest() else return false
+  proof search_starts_at_home(@overflows, hash)
+  proof probe_leaves_true_clue(home, hash, @groups())
   @count_entry(@write(home, lane, tag, Entry(hash, position)))
   true
 }
@@ -182,25 +274,22 @@ inline fn Slots.count_entry(edit self, replaced: u8) {
 // Frees a slot that holds an entry. If its group has been full, other entries may lie beyond it, so
 // the slot gets a deletion marker, which counts toward the next cleaning.
 pub inline fn Slots.erase(edit self, slot: Slot) {
-  // No search stops any sooner than it did, and no other entry is touched.
-  claim every group, tags in @tags { tags.has(empty) == (old @tags)[group].has(empty) }
-  claim every group, tags in @tags {
-    every lane, byte in tags {
-      if group == slot.group and lane == slot.lane {
-        byte >= deleted
-      } else {
-        byte == (old @tags)[group][lane]
-      }
-    }
-  }
+  require slot.group < @groups()
 
+  // No other entry is touched, and no search stops any sooner than it did.
+  claim @byte(slot) >= deleted and @is_same_except(old self, slot)
   claim identical(@overflows, old @overflows)
   claim identical(@clues, old @clues) and identical(@entries, old @entries)
+
+  // A group that has been full gets no empty slot.
+  claim every group, tags in @tags { tags.has(empty) == (old @tags)[group].has(empty) }
+  claim if (old self).byte(slot) < deleted { @has_removed(old self, (old self).entry(slot)) }
 
   needs_marker = not has_empty(@tags[slot.group])
   @tags[slot.group][slot.lane] = if needs_marker { deleted } else { empty }
   @markers += Int(needs_marker)
   @live -= 1
+  proof one_slot_changes_counts(old self, self, slot)
 }
 
 fn Slots.runs(self) -> Size { @groups().ceil_div(run_size) }

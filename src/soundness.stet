@@ -66,6 +66,10 @@ spec fn only_gained(before: [Overflow], after: [Overflow]) -> Bool {
   }
 }
 
+spec fn Slots.has_no_overflows(self) -> Bool {
+  every overflow in @overflows { overflow == no_overflow }
+}
+
 spec fn is_full(tags: Group) -> Bool {
   every lane in 0..group_size { tags[lane] < deleted }
 }
@@ -123,6 +127,13 @@ spec fn count_from<Position: Number>(
 
 // How many slots are of this kind.
 pub spec fn Slots.count(self, kind: Kind<Position>) -> Int { count_from(@tags, @entries, 0, kind) }
+
+// `hash_of` gives every entry the hash that it was added under.
+pub spec fn Slots.agrees_with(self, hash_of: fn(Position) -> u64) -> Bool {
+  every entry: Entry<Position> {
+    if @count(:copy_of(entry)) > 0 { hash_of(entry.position) == entry.hash }
+  }
+}
 
 // The rest compare a table with what it was before a change.
 
@@ -194,4 +205,43 @@ pub spec fn Slots.has_removed(self, before: Slots<Position>, entry: Entry<Positi
     and @markers <= before.markers + 1
     and before.has_one_more(self, entry)
     and if before.is_sound() { @is_sound() }
+}
+
+pub spec fn Slots.has_same_entries(self, before: Slots<Position>) -> Bool {
+  every entry: Entry<Position> { @count(:copy_of(entry)) == before.count(:copy_of(entry)) }
+}
+
+// The entry that was in this slot is now within reach, and has spoiled nothing.
+spec fn Slots.has_placed_again(self, before: Slots<Position>, slot: Slot) -> Bool {
+  @groups() == before.groups()
+    and @count(:marker) <= before.count(:marker)
+    and @count(:entry) == before.count(:entry)
+    and every group in 0..@groups() {
+      every lane in 0..group_size {
+        is_moved = group == slot.group and lane == slot.lane
+        (if before.tags[group][lane] < deleted and not is_moved { @tags[group][lane] < deleted })
+          and (if before.is_labeled(group, lane) { @is_labeled(group, lane) })
+          and (if is_moved or before.is_reachable(group, lane) { @is_reachable(group, lane) })
+      }
+    }
+}
+
+// Partway through a cleaning, only the entries in the groups that are done need be within reach.
+spec fn Slots.has_cleaned(self, before: Slots<Position>, done: Int) -> Bool {
+  @groups() == before.groups()
+    and @live == before.live
+    and @markers == 0
+    and if before.is_sound() {
+      @count(:marker) == 0 and @count(:entry) == @live and every group in 0..@groups() {
+        every lane in 0..group_size {
+          @is_labeled(group, lane) and (group >= done or @is_reachable(group, lane))
+        }
+      }
+    }
+}
+
+spec fn is_unmarked(before: Group, after: Group) -> Bool {
+  every lane in 0..group_size {
+    after[lane] == if before[lane] == deleted { empty } else { before[lane] }
+  }
 }

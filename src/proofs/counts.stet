@@ -123,3 +123,19 @@ proof fn count_in_differs_at<Position: Number>(
     lane => kind.includes(after.tags[group][lane], after.entries[group][lane]),
   )
 }
+
+proof fn unmarking_keeps_counts<Position: Number>(
+  before: Slots<Position>,
+  after: Slots<Position>,
+  kind: Kind<Position>,
+) {
+  require identical(after.entries, before.entries)
+  require every group in 0..after.groups() { is_unmarked(before.tags[group], after.tags[group]) }
+  claim after.count(kind) == if kind is :marker { 0 } else { before.count(kind) }
+
+  if kind is :marker {
+    count_is_positive(after, kind)
+  } else {
+    count_from_differs_at(before, after, 0, Slot { group: 0, lane: 0 }, kind)
+  }
+}

@@ -21,3 +21,20 @@ proof fn search_starts_at_home(overflows: [Overflow], hash: u64) {
     if reaches(overflows, hash, group) { group == home or overflows[home].has(tag_of(hash)) }
   }
 }
+
+proof fn only_displaced_need_overflows<Position: Number>(slots: Slots<Position>, group: Int) {
+  require 0 <= group < slots.groups()
+  claim every lane in 0..group_size {
+    if slots.is_labeled(group, lane) and not is_displaced(slots.clues[group][lane]) {
+      slots.is_reachable(group, lane)
+    }
+  } by {
+    at_home_unless_displaced(
+      slots.clues[group][lane],
+      group,
+      slots.entries[group][lane].hash,
+      slots.groups(),
+    )
+    search_starts_at_home(slots.overflows, slots.entries[group][lane].hash)
+  }
+}

@@ -6,7 +6,11 @@ part of slots
 pub spec fn Slots.is_sound(self) -> Bool {
   opaque
 
-  @live == @count(:entry) and @markers == @count(:marker) and every group in 0..@groups() {
+  @live == @count(:entry) and @markers == @count(:marker) and @is_in_order()
+}
+
+spec fn Slots.is_in_order(self) -> Bool {
+  every group in 0..@groups() {
     every lane in 0..group_size { @is_labeled(group, lane) and @is_reachable(group, lane) }
   }
 }
@@ -68,6 +72,10 @@ spec fn only_gained(before: [Overflow], after: [Overflow]) -> Bool {
 
 spec fn Slots.has_no_overflows(self) -> Bool {
   every overflow in @overflows { overflow == no_overflow }
+}
+
+spec fn Slots.only_full_groups_overflow(self) -> Bool {
+  every group in 0..@groups() { is_full(@tags[group]) or @overflows[group] == no_overflow }
 }
 
 spec fn is_full(tags: Group) -> Bool {

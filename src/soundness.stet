@@ -94,6 +94,26 @@ pub spec fn Slots.entry(self, slot: Slot) -> Entry<Position> {
   @entries[slot.group][slot.lane]
 }
 
+pub spec fn Slots.is_live(self, slot: Slot) -> Bool {
+  slot.group < @groups() and @byte(slot) < deleted
+}
+
+// The step at which a walk over the table takes this group.
+spec fn step_for(group: Size, runs: Size) -> Int {
+  opaque
+
+  require runs > 0
+  claim 0 <= result < runs
+
+  scattered(group / run_size, runs)
+}
+
+// A walk that has come to this step and this group has already been to the slot.
+spec fn Slots.is_walked(self, slot: Slot, step: Int, group: Int) -> Bool {
+  its_step = step_for(slot.group, @runs())
+  its_step < step or (its_step == step and slot.group < group)
+}
+
 // What a slot may be counted as.
 pub spec type Kind<Position: Number> = marker | entry | copy_of(Entry<Position>)
 
@@ -251,5 +271,30 @@ spec fn Slots.has_cleaned(self, before: Slots<Position>, done: Int) -> Bool {
 spec fn is_unmarked(before: Group, after: Group) -> Bool {
   every lane in 0..group_size {
     after[lane] == if before[lane] == deleted { empty } else { before[lane] }
+  }
+}
+
+pub spec fn Slots.has_kept_sound(self, before: Slots<Position>) -> Bool {
+  @groups() == before.groups()
+    and @live <= before.live
+    and @live + @markers <= before.live + before.markers
+    and if before.is_sound() { @is_sound() }
+}
+
+spec fn Slots.has_left(self, before: Slots<Position>, slot: Slot) -> Bool {
+  @is_live(slot) == before.is_live(slot)
+    and if @is_live(slot) { @entry(slot) == before.entry(slot) }
+}
+
+pub spec fn Slots.has_remapped(
+  self,
+  before: Slots<Position>,
+  slot: Slot,
+  new_position: fn(Position) -> Position?,
+) -> Bool {
+  if before.is_live(slot) and new_position(before.entry(slot).position) is some(position) {
+    @is_live(slot) and @entry(slot) == Entry(before.entry(slot).hash, position)
+  } else {
+    not @is_live(slot)
   }
 }

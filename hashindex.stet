@@ -10,11 +10,16 @@
 
 pub module
 
+import ./src/group { tag_of }
 import ./src/sizing { Upkeep }
-import ./src/slots { Slot, Slots }
+import ./src/slots { Entry, Slot, Slots, counts_match, entries_can_be_reached, slot_is_counted }
 
 // A slot takes two bytes more than a Position. Use Int for positions that don't fit in a u32.
 pub type HashIndex<Position: Number = u32> { slots: Slots<Position> }
+  // Every entry has its own tag and clue and can be reached, and the counts match the tag bytes.
+  claim @slots.is_sound()
+  claim @slots.live <= 13 * @slots.groups()
+  claim @slots.live + @slots.markers <= 14 * @slots.groups()
 
 // What `find_or_reserve` did.
 pub type Lookup<Position> = found(Position) | reserved
@@ -28,6 +33,11 @@ NotIndexed is Shown {
 
 // Returns an empty index that can hold at least `capacity` entries before it grows.
 pub fn HashIndex.new(capacity: Size = 0) -> HashIndex<Position> {
+  claim result.size() == 0 and result.deletion_markers() == 0 and result.capacity() >= capacity
+  claim every hash: u64 {
+    every position: Position { result.count(hash, position) == 0 }
+  }
+
   HashIndex { slots: Slots<Position>.new(sizing.groups_for(capacity)) }
 }
 
@@ -46,7 +56,9 @@ pub inline fn HashIndex.find<Position: Number, E>(
   hash: u64,
   matches: fn(Position) -> Bool fails E,
 ) -> Position? fails E {
-  @slots.position(try @slots.find(hash, matches))
+  claim if succeeds { @is_answer(result, hash, matches) }
+
+  @slots.position(try @search(hash, matches))
 }
 
 // Finds the key's record, or else makes an entry for it at `new_position`. After `:reserved`, store
@@ -65,6 +77,22 @@ pub inline fn HashIndex.find_or_reserve<Position: Number, E>(
 
   claim @capacity() == if needs_room { 2 * room } else { room }
 
+  // It reserves only if no entry matches, and otherwise changes nothing.
+  claim if succeeds {
+    (old self).is_answer(if result is :found(position) { position } else { none }, hash, matches)
+  }
+
+  claim if succeeds and result is :reserved {
+    @size() == (old self).size() + 1
+  } else {
+    identical(self, old self)
+  }
+
+  claim if succeeds and result is :reserved and (old self).agrees_with(hash_of) {
+    @has_one_more(old self, hash, new_position)
+  }
+
+  proof entries_can_be_reached(@slots, hash)
   if @upkeep() is none and @slots.add_if_plainly_new(hash, new_position) { return :reserved }
   if @find(hash, matches) is some(position) { return :found(position) }
   @insert_new(hash, new_position, hash_of)
@@ -84,6 +112,14 @@ pub inline fn HashIndex.insert_new(
 
   claim @capacity() == if (old self).size() < room { room } else { 2 * room }
 
+  // If it's markers that fill the table, they're all cleared.
+  claim if 13 * ((old self).size() + (old self).deletion_markers()) >= 14 * room {
+    @deletion_markers() == 0
+  }
+
+  claim @size() == (old self).size() + 1
+  claim if (old self).agrees_with(hash_of) { @has_one_more(old self, hash, position) }
+
   if @upkeep() is some(upkeep) { @make_room(upkeep, hash_of) }
 
   @slots.add(hash, position)
@@ -96,14 +132,41 @@ pub inline fn HashIndex.remove<Position: Number, E>(
   hash: u64,
   matches: fn(Position) -> Bool fails E,
 ) -> Position? fails E {
-  slot = try @slots.find(hash, matches)
+  claim @capacity() == (old self).capacity()
+  claim if succeeds { (old self).is_answer(result, hash, matches) }
+
+  // Just one entry goes, and it has that position.
+  claim if succeeds and result is some(position) {
+    @size() == (old self).size() - 1
+      and any its_hash: u64 { (old self).has_one_more(self, its_hash, position) }
+  } else {
+    identical(self, old self)
+  }
+
+  slot = try @search(hash, matches)
   position = @slots.position(slot)
   @slots.erase(slot)
+  prove (old self).has_one_more(self, @slots.entry(slot).hash, position)
   position
 }
 
 // Repairs the entry of one record that moved, to a position that has no entry.
 pub inline fn HashIndex.move(edit self, hash: u64, from: Position, to: Position) fails NotIndexed {
+  claim @size() == (old self).size() and @capacity() == (old self).capacity()
+  claim if fails { not (old self).has(hash, from) and identical(self, old self) }
+  claim if succeeds {
+    any its_hash: u64 { (old self).has(its_hash, from) }
+  }
+
+  claim if (old self).has_only(hash, from) {
+    every other: u64 {
+      every at: Position {
+        @count(other, at)
+          == (old self).count(other, at) + if other == hash { moved(at, from, to) } else { 0 }
+      }
+    }
+  }
+
   @slots.set_position(@slot_of(hash, from), to)
 }
 
@@ -116,6 +179,20 @@ pub fn HashIndex.swap(
   second_hash: u64,
   second: Position,
 ) fails NotIndexed {
+  claim @size() == (old self).size() and @capacity() == (old self).capacity()
+  claim if fails { identical(self, old self) }
+  claim if (old self).has(first_hash, first) and (old self).has(second_hash, second) { succeeds }
+  claim if (old self).has_only(first_hash, first) and (old self).has_only(second_hash, second) {
+    every hash: u64 {
+      every at: Position {
+        @count(hash, at)
+          == (old self).count(hash, at)
+            + (if hash == first_hash { moved(at, first, second) } else { 0 })
+            + (if hash == second_hash { moved(at, second, first) } else { 0 })
+      }
+    }
+  }
+
   // Both are found before either changes, since two entries with one tag and one position couldn't
   // be told apart.
   first_slot = @slot_of(first_hash, first)
@@ -127,12 +204,60 @@ pub fn HashIndex.swap(
 // Repairs every entry, as after a sort or a compaction, without hashing anything. `new_position` is
 // called once with each old position, and returns none for a record that's gone.
 pub fn HashIndex.remap(edit self, new_position: fn(Position) -> Position?) {
+  claim @size() <= (old self).size() and @capacity() == (old self).capacity()
+
+  // Each entry that's kept has its new position, and there are no others.
+  claim every hash: u64 {
+    every from: Position {
+      if (old self).has(hash, from) and new_position(from) is some(to) { @has(hash, to) }
+    }
+  } by {
+    slot_is_counted(@slots, (old self).slots.slot_with(Entry(hash, from)))
+  }
+
+  claim every hash: u64 {
+    every to: Position {
+      if @has(hash, to) {
+        any from: Position { (old self).has(hash, from) and new_position(from) == to }
+      }
+    }
+  } by {
+    slot = @slots.slot_with(Entry(hash, to))
+    slot_is_counted(old @slots, slot)
+    prove (old self).has(hash, (old self).slots.position(slot))
+  }
+
+  // None is duplicated.
+  claim every hash: u64 {
+    every from: Position {
+      every to: Position {
+        is_only_source = every other: Position {
+          if (old self).has(hash, other) { (new_position(other) == to) == (other == from) }
+        }
+
+        if is_only_source { @count(hash, to) == (old self).count(hash, from) }
+      }
+    }
+  } by {
+    prove every slot: Slot {
+      if (old @slots).is_live(slot) { (old @slots).count(:copy_of((old @slots).entry(slot))) > 0 }
+    } by {
+      slot_is_counted(old @slots, slot)
+    }
+
+    counts_match(old @slots, Entry(hash, from), @slots, Entry(hash, to), 0)
+  }
+
   @slots.remap(new_position)
 }
 
 // Clears the deletion markers now, in place. Adding an entry does that when they fill the table, so
 // only call this to choose when the pause comes.
 pub fn HashIndex.clean_up(edit self, hash_of: fn(Position) -> u64) {
+  claim @deletion_markers() == 0
+  claim @size() == (old self).size() and @capacity() == (old self).capacity()
+  claim if (old self).agrees_with(hash_of) { @has_same_entries(old self) }
+
   if @slots.markers > 0 { @slots.clean(hash_of) }
 }
 
@@ -147,12 +272,110 @@ inline fn HashIndex.upkeep(self) -> Upkeep? {
 
 // This is rare, so it isn't marked inline.
 fn HashIndex.make_room(edit self, upkeep: Upkeep, hash_of: fn(Position) -> u64) {
+  claim @slots.groups() == (old self).slots.groups() * if upkeep is :grow { 2 } else { 1 }
+  claim @slots.live == old @slots.live and @slots.markers == 0
+  claim if (old self).agrees_with(hash_of) { @has_same_entries(old self) }
+
   match upkeep {
     :grow => @slots.double(hash_of)
     :clean => @slots.clean(hash_of)
   }
 }
 
+inline fn HashIndex.search<Position: Number, E>(
+  self,
+  hash: u64,
+  matches: fn(Position) -> Bool fails E,
+) -> Slot? fails E {
+  claim if succeeds and result is some(slot) { slot.group < @slots.groups() }
+  claim if succeeds and result is some(slot) {
+    entry = @slots.entry(slot)
+    @slots.is_live(slot) and @has(entry.hash, entry.position) and tag_of(entry.hash) == tag_of(hash)
+  } by {
+    slot_is_counted(@slots, result else never)
+  }
+
+  claim if succeeds and result is some(slot) { matches(@slots.position(slot)) returns true }
+  claim if succeeds and result is none { @is_answer(none, hash, matches) } by {
+    entries_can_be_reached(@slots, hash)
+  }
+
+  @slots.find(hash, matches)
+}
+
 inline fn HashIndex.slot_of(self, hash: u64, position: Position) -> Slot fails NotIndexed {
-  @slots.find(hash, at => at == position) else fail NotIndexed {}
+  claim if succeeds { result.group < @slots.groups() }
+  claim if succeeds {
+    @slots.is_live(result)
+      and @slots.position(result) == position
+      and @has(@slots.entry(result).hash, position)
+  } else {
+    not @has(hash, position)
+  }
+
+  @search(hash, at => at == position) else fail NotIndexed {}
+}
+
+// The claims above are written in terms of these definitions, which are never compiled.
+
+// How many entries have this position, and were added under this hash.
+pub spec fn HashIndex.count(self, hash: u64, position: Position) -> Int {
+  @slots.count(:copy_of(Entry(hash, position)))
+}
+
+pub spec fn HashIndex.has(self, hash: u64, position: Position) -> Bool {
+  @count(hash, position) > 0
+}
+
+// The position is indexed under this hash, and under no other.
+pub spec fn HashIndex.has_only(self, hash: u64, position: Position) -> Bool {
+  @has(hash, position) and every other: u64 { other == hash or not @has(other, position) }
+}
+
+// `hash_of` gives every entry the hash that it was added under.
+pub spec fn HashIndex.agrees_with(self, hash_of: fn(Position) -> u64) -> Bool {
+  @slots.agrees_with(hash_of)
+}
+
+// What a lookup may return: a match that's indexed under the hash's tag, or none if no entry under
+// the hash is a match.
+pub spec fn HashIndex.is_answer<Position: Number, E>(
+  self,
+  answer: Position?,
+  hash: u64,
+  matches: fn(Position) -> Bool fails E,
+) -> Bool {
+  match answer {
+    some(position) => matches(position) returns true and any its_hash: u64 {
+      @has(its_hash, position) and tag_of(its_hash) == tag_of(hash)
+    }
+    none => every position: Position {
+      if @has(hash, position) { matches(position) returns false }
+    }
+  }
+}
+
+pub spec fn HashIndex.has_same_entries(self, other: HashIndex<Position>) -> Bool {
+  every hash: u64 {
+    every at: Position { @count(hash, at) == other.count(hash, at) }
+  }
+}
+
+// It has the same entries as `other`, and one more.
+pub spec fn HashIndex.has_one_more(
+  self,
+  other: HashIndex<Position>,
+  its_hash: u64,
+  position: Position,
+) -> Bool {
+  every hash: u64 {
+    every at: Position {
+      @count(hash, at) == other.count(hash, at) + Int(hash == its_hash and at == position)
+    }
+  }
+}
+
+// What a move adds to the number of entries at a position.
+pub spec fn moved<Position: Number>(at: Position, from: Position, to: Position) -> Int {
+  Int(at == to) - Int(at == from)
 }

@@ -22,7 +22,7 @@ const run_size = 8
 // Only the position takes any memory. The hash that it was added under is there for the proofs.
 pub data Entry<Position: Number> { position: Position, hash: ProofOnly<u64> }
 
-inline fn Entry.new(hash: u64, position: Position) -> Entry<Position> {
+pub inline fn Entry.new(hash: u64, position: Position) -> Entry<Position> {
   Entry { position, hash: proof_only(hash) }
 }
 

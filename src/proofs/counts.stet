@@ -2,7 +2,43 @@
 
 part of slots
 
-pub proof fn count_is_positive<Position: Number>(slots: Slots<Position>, kind: Kind<Position>) {
+pub proof fn slot_is_counted<Position: Number>(slots: Slots<Position>, slot: Slot) {
+  claim if slots.is_live(slot) { slots.count(:copy_of(slots.entry(slot))) > 0 } by {
+    count_is_positive(slots, :copy_of(slots.entry(slot)))
+  }
+}
+
+// One of the slots that hold this entry.
+pub spec fn Slots.slot_with(self, entry: Entry<Position>) -> Slot {
+  opaque
+
+  require @count(:copy_of(entry)) > 0
+  claim @is_live(result) and @entry(result) == entry
+
+  proof count_is_positive(self, :copy_of(entry))
+
+  for group in 0..@groups() {
+    invariant every done in 0..group {
+      every lane in 0..group_size {
+        @tags[done][lane] >= deleted or @entries[done][lane] != entry
+      }
+    }
+
+    for lane in 0..group_size {
+      invariant every done in 0..lane {
+        @tags[group][done] >= deleted or @entries[group][done] != entry
+      }
+
+      if @tags[group][lane] < deleted and @entries[group][lane] == entry {
+        return Slot { group, lane }
+      }
+    }
+  }
+
+  never
+}
+
+proof fn count_is_positive<Position: Number>(slots: Slots<Position>, kind: Kind<Position>) {
   claim (slots.count(kind) > 0) == any group in 0..slots.groups() {
     any lane in 0..group_size {
       kind.includes(slots.tags[group][lane], slots.entries[group][lane])
@@ -137,5 +173,33 @@ proof fn unmarking_keeps_counts<Position: Number>(
     count_is_positive(after, kind)
   } else {
     count_from_differs_at(before, after, 0, Slot { group: 0, lane: 0 }, kind)
+  }
+}
+
+pub proof fn counts_match<Position: Number>(
+  before: Slots<Position>,
+  was: Entry<Position>,
+  after: Slots<Position>,
+  now: Entry<Position>,
+  first: Int,
+) {
+  require after.groups() == before.groups(), 0 <= first <= before.groups()
+  require every slot: Slot {
+    (before.is_live(slot) and before.entry(slot) == was)
+      == (after.is_live(slot) and after.entry(slot) == now)
+  }
+
+  decreases before.groups() - first
+  claim count_from(after.tags, after.entries, first, :copy_of(now))
+    == count_from(before.tags, before.entries, first, :copy_of(was))
+
+  if first < before.groups() {
+    counts_match(before, was, after, now, first + 1)
+    prove every lane in 0..group_size {
+      (before.tags[first][lane] < deleted and before.entries[first][lane] == was)
+        == (after.tags[first][lane] < deleted and after.entries[first][lane] == now)
+    } by {
+      prove before.entry(Slot { group: first, lane }) == before.entries[first][lane]
+    }
   }
 }

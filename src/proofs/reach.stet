@@ -38,3 +38,13 @@ proof fn only_displaced_need_overflows<Position: Number>(slots: Slots<Position>,
     search_starts_at_home(slots.overflows, slots.entries[group][lane].hash)
   }
 }
+
+pub proof fn entries_can_be_reached<Position: Number>(slots: Slots<Position>, hash: u64) {
+  require slots.is_sound()
+  claim every position: Position {
+    if slots.count(:copy_of(Entry(hash, position))) > 0 {
+      slot = slots.slot_with(Entry(hash, position))
+      slots.byte(slot) == tag_of(hash) and reaches(slots.overflows, hash, slot.group)
+    }
+  }
+}

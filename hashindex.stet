@@ -337,6 +337,13 @@ pub spec fn HashIndex.agrees_with(self, hash_of: fn(Position) -> u64) -> Bool {
   @slots.agrees_with(hash_of)
 }
 
+// Cite this to show `agrees_with` from what you know of `count`.
+pub proof fn count_covers_every_entry<Position: Number>(index: HashIndex<Position>) {
+  claim every entry: Entry<Position> {
+    index.slots.count(:copy_of(entry)) == index.count(entry.hash, entry.position)
+  }
+}
+
 // What a lookup may return: a match that's indexed under the hash's tag, or none if no entry under
 // the hash is a match.
 pub spec fn HashIndex.is_answer<Position: Number, E>(

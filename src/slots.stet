@@ -286,6 +286,7 @@ pub inline fn Slots.erase(edit self, slot: Slot) {
   claim every group, tags in @tags { tags.has(empty) == (old @tags)[group].has(empty) }
   claim if (old self).byte(slot) < deleted { @has_removed(old self, (old self).entry(slot)) }
 
+  proof count_is_positive(self, :entry)
   needs_marker = not has_empty(@tags[slot.group])
   @tags[slot.group][slot.lane] = if needs_marker { deleted } else { empty }
   @markers += Int(needs_marker)

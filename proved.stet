@@ -1,0 +1,91 @@
+// Rules about several calls together. This file is only here for its proofs, and the package's
+// users can't import it.
+
+import ./hashindex { HashIndex, count_covers_every_entry }
+
+// A key brings its own hash, so the proofs cover every hash function, however poor.
+pub data Key { name: Int, hash: u64 }
+
+// A list and its index, kept together in the way that the README asks.
+pub type IndexedList { keys: List<Key>, index: HashIndex<Int> }
+  // Each record has one entry, and there are no others.
+  claim every hash: u64 {
+    every at: Int {
+      @index.count(hash, at) == Int(0 <= at < @keys.size and @keys[at].hash == hash)
+    }
+  }
+  // No key is stored twice.
+  claim every later in 0..@keys.size {
+    every earlier in 0..later { @keys[earlier] != @keys[later] }
+  }
+
+pub fn IndexedList.new(capacity: Size) -> IndexedList {
+  IndexedList { keys: [], index: HashIndex<Int>.new(capacity) }
+}
+
+// Whatever has been added, removed or moved, a lookup agrees with a search of the whole list.
+pub fn IndexedList.find(self, key: Key) -> Int? {
+  claim result == @keys.find(key)
+  claim never panics
+  claim terminates
+
+  @index.find(key.hash, at => @keys.get(at) == key)
+}
+
+pub fn IndexedList.add(edit self, key: Key) {
+  claim @keys == if (old @keys).has(key) { old @keys } else { old @keys + [key] }
+  claim terminates
+
+  proof count_covers_every_entry(@index)
+  lookup = @index.find_or_reserve(
+    key.hash,
+    @keys.size,
+    at => @keys.get(at) == key,
+    at => hash_at(@keys, at),
+  )
+  if lookup is :reserved { @keys.push(key) }
+}
+
+// The last record fills the gap.
+pub fn IndexedList.swap_remove(edit self, key: Key) {
+  claim succeeds
+  claim @keys
+    == if (old @keys).find(key) is some(gap) { (old @keys).swap_removed(gap) } else { old @keys }
+  claim never panics
+  claim terminates
+
+  gap = @index.remove(key.hash, at => @keys.get(at) == key) else return
+  _ = @keys.swap_remove(gap)
+  if gap < @keys.size { @index.move(@keys[gap].hash, @keys.size, gap) }
+}
+
+// The records after the gap all move down.
+pub fn IndexedList.remove_at(edit self, gap: Size) {
+  require gap < @keys.size
+  claim @keys == (old @keys).without(gap)
+  claim never panics
+  claim terminates
+
+  _ = @keys.remove(gap)
+  @index.remap(at => if at == gap { none } else if at > gap { at - 1 } else { at })
+}
+
+pub fn IndexedList.swap(edit self, first: Size, second: Size) {
+  require first < @keys.size, second < @keys.size
+  claim succeeds
+  claim never panics
+  claim terminates
+
+  @index.swap(@keys[first].hash, first, @keys[second].hash, second)
+  @keys.swap(first, second)
+}
+
+pub fn IndexedList.clean_up(edit self) {
+  claim @keys == old @keys
+  claim terminates
+
+  proof count_covers_every_entry(@index)
+  @index.clean_up(at => hash_at(@keys, at))
+}
+
+fn hash_at(keys: [Key], at: Int) -> u64 { keys.get(at)?.hash else 0 }

@@ -20,6 +20,9 @@ pub type IndexedList { keys: List<Key>, index: HashIndex<Int> }
   }
 
 pub fn IndexedList.new(capacity: Size) -> IndexedList {
+  claim never panics
+  claim terminates
+
   IndexedList { keys: [], index: HashIndex<Int>.new(capacity) }
 }
 
@@ -34,6 +37,7 @@ pub fn IndexedList.find(self, key: Key) -> Int? {
 
 pub fn IndexedList.add(edit self, key: Key) {
   claim @keys == if (old @keys).has(key) { old @keys } else { old @keys + [key] }
+  claim never panics
   claim terminates
 
   proof count_covers_every_entry(@index)
@@ -73,6 +77,8 @@ pub fn IndexedList.remove_at(edit self, gap: Size) {
 pub fn IndexedList.swap(edit self, first: Size, second: Size) {
   require first < @keys.size, second < @keys.size
   claim succeeds
+  claim @keys
+    == (old @keys).with_item_at(first, (old @keys)[second]).with_item_at(second, (old @keys)[first])
   claim never panics
   claim terminates
 
@@ -82,6 +88,7 @@ pub fn IndexedList.swap(edit self, first: Size, second: Size) {
 
 pub fn IndexedList.clean_up(edit self) {
   claim @keys == old @keys
+  claim never panics
   claim terminates
 
   proof count_covers_every_entry(@index)

@@ -19,6 +19,15 @@ inline fn mixed(hash: u64) -> u64 {
   ((hash *% factor) ^ hash.mul_high(factor)) *% factor
 }
 
+// Treats the bits as a fraction, and returns that much of `count`. If this were marked inline, its
+// claim would no longer spare its callers a bounds check.
+fn scaled(bits: u64, count: Size) -> Size {
+  require count > 0
+  claim result < count by { quotient_bound(Int(bits) * count, 1 << 64, count) }
+
+  Int(bits.mul_high(u64(count)))
+}
+
 pub inline fn Probe.new(hash: u64, groups: Size) -> Probe {
   require groups > 0
   claim result.group < groups and result.stride == 0
@@ -29,7 +38,7 @@ pub inline fn Probe.new(hash: u64, groups: Size) -> Probe {
   proof starts_at_home(hash, groups)
   proof product_has_home_and_spare(hash, groups)
   proof fresh_turns_fit(spare_bits)
-  Probe { group: Int(bits.mul_high(u64(groups))), stride: 0, turns: u8(spare_bits >> 58) | 1 }
+  Probe { group: scaled(bits, groups), stride: 0, turns: u8(spare_bits >> 58) | 1 }
 }
 
 pub inline fn Probe.advance(edit self, groups: Size) {
@@ -116,9 +125,9 @@ pub inline fn retrace_doubled(group: Size, clue: Clue, groups: Size) -> Probe? {
 // small one.
 pub inline fn scattered(step: Size, count: Size) -> Size {
   require count > 0
-  claim result < count by { high_half_is_smaller(u64(step).reverse_bits(), count) }
+  claim result < count
 
-  Int(u64(step).reverse_bits().mul_high(u64(count)))
+  scaled(u64(step).reverse_bits(), count)
 }
 
 // A walk visits every part exactly once, since the part tells the step.

@@ -3,8 +3,9 @@
 // Live entries may take this many of every 16 slots.
 const live_per_group = 13
 
-// Entries and markers together may take this many. The other slots stay empty, to end searches.
-// It's more than live_per_group so that a table at capacity isn't cleaned after every removal.
+// Entries and markers together may take this many. Markers are left in groups that have been full,
+// so this also decides when the overflows that lengthen searches are cleaned out. It's more than
+// live_per_group so that a table at capacity isn't cleaned after every removal.
 const used_per_group = 14
 
 pub fn capacity_of(groups: Size) -> Int { groups * live_per_group }

@@ -161,6 +161,10 @@ inline fn Slots.write(edit self, probe: Probe, lane: Lane, tag: u8, entry: Entry
   claim @live == old @live and @markers == old @markers
   claim result == (old self).byte(slot) and @byte(slot) == tag and @entry(slot) == entry
   claim @clues[probe.group][lane] == probe.clue()
+  claim if (old self).is_sound() and result == deleted { @markers > 0 } by {
+    count_is_positive(old self, :marker)
+  }
+
   claim @counts_follow(old self, slot)
 
   @clues[probe.group][lane] = probe.clue()
@@ -176,11 +180,11 @@ inline fn find_room(
   edit overflows: [Overflow],
   home: Probe,
   tag: u8,
-) -> (Probe, Lane) {
+) -> (Probe, Lane)? {
   require tags.size.is_power_of_two(), overflows.size == tags.size
   require home.group < tags.size, home.stride == 0
-  claim result.0.group < tags.size
-  claim tags[result.0.group][result.1] >= deleted
+  claim if result is some((probe, _)) { probe.group < tags.size }
+  claim if result is some((probe, lane)) { tags[probe.group][lane] >= deleted }
   claim only_gained(old overflows, overflows)
   claim every group in 0..tags.size {
     is_full(tags[group]) or overflows[group] == (old overflows)[group]
@@ -188,7 +192,11 @@ inline fn find_room(
 
   claim every hash: u64 {
     if home.is_on_path(hash, tags.size) and tag == tag_of(hash) {
-      result.0.is_on_path(hash, tags.size) and reaches(overflows, hash, result.0.group)
+      match result {
+        some((probe, _)) =>
+          probe.is_on_path(hash, tags.size) and reaches(overflows, hash, probe.group)
+        none => every stride in 0..tags.size { is_full(tags[group_at(hash, stride, tags.size)]) }
+      }
     }
   }
 
@@ -206,12 +214,18 @@ inline fn find_room(
       }
     }
 
+    invariant every hash: u64 {
+      if home.is_on_path(hash, tags.size) and tag == tag_of(hash) {
+        every stride in 0..probe.stride { is_full(tags[group_at(hash, stride, tags.size)]) }
+      }
+    }
+
     decreases tags.size - probe.stride
 
     if free_lanes(tags[probe.group]).lowest() is some(lane) { return (probe, lane) }
     overflows[probe.group].add(tag)
     probe.advance(tags.size)
-    if probe.stride == tags.size { panic("the table has no free slot") }
+    if probe.stride == tags.size { return none }
   }
 }
 
@@ -223,7 +237,9 @@ inline fn Slots.place(edit self, home: Probe, tag: u8, entry: Entry<Position>) -
     @has_placed(old self, entry, result)
   }
 
-  (probe, lane) = find_room(@tags, edit @overflows, home, tag)
+  proof path_has_room(self, entry.hash)
+  (probe, lane) =
+    find_room(@tags, edit @overflows, home, tag) else panic("the table has no free slot")
   proof gains_keep_reach(old @overflows, @overflows)
   proof if probe.is_on_path(entry.hash, @groups()) {
     probe_leaves_true_clue(probe, entry.hash, @groups())
@@ -235,6 +251,7 @@ inline fn Slots.place(edit self, home: Probe, tag: u8, entry: Entry<Position>) -
 inline fn Slots.place_by_hash(edit self, hash: u64, position: Position) -> u8 {
   claim @groups() == (old self).groups() and @live == old @live and @markers == old @markers
   claim @has_placed(old self, Entry(hash, position), result)
+  claim if (old self).is_sound() and result == deleted { @markers > 0 }
 
   @place(Probe(hash, @groups()), tag_of(hash), Entry(hash, position))
 }
@@ -508,17 +525,26 @@ fn Slots.add_groups(edit self) {
   claim every group in 0..(old self).groups() { @is_same_group(old self, group) }
 
   unused = Entry<Position>.new(0, 0)
-  double_list(edit @tags, empty_group)
-  double_list(edit @overflows, no_overflow)
-  double_list(edit @clues, [u8(0); group_size])
-  double_list(edit @entries, [unused; group_size])
+  groups = doubled(@groups())
+  extend_list(edit @tags, groups, empty_group)
+  extend_list(edit @overflows, groups, no_overflow)
+  extend_list(edit @clues, groups, [u8(0); group_size])
+  extend_list(edit @entries, groups, [unused; group_size])
 }
 
-fn double_list<T: Plain>(edit items: List<T>, filler: T) {
-  claim items.size == 2 * old items.size
+fn doubled(groups: Size) -> Int {
+  require groups.is_power_of_two()
+  claim result == 2 * groups and result.is_power_of_two()
 
-  items.reserve_exact(items.size)
-  items.grow_by(items.size, filler)
+  2 * groups
+}
+
+fn extend_list<T: Plain>(edit items: List<T>, size: Size, filler: T) {
+  require size >= items.size, size.is_power_of_two()
+  claim items.size == size and items.size.is_power_of_two()
+
+  items.reserve_exact(size - items.size)
+  items.grow_to(size, filler)
 }
 
 inline fn can_split(clue: Clue) -> Bool { has_turn(clue) & (not is_displaced(clue)) }
@@ -626,7 +652,6 @@ inline fn Slots.split(edit self, group: Size) {
 }
 
 fn Slots.place_strays(edit self, strays: [Stray<Position>]) {
-  require strays.all(stray => stray.home < @groups())
   claim @groups() == (old self).groups() and @live == old @live and @markers == old @markers
   claim if are_labeled(strays, @groups()) {
     @has_taken_in(old self, strays.size) and every entry: Entry<Position> {

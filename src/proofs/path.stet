@@ -166,13 +166,6 @@ proof fn high_half_is_shift(bits: u64, width: Int) {
   claim bits.mul_high(u64(1) << width) == bits >> (64 - width) by { cases width }
 }
 
-proof fn high_half_is_smaller(bits: u64, count: Size) {
-  require count > 0
-  claim bits.mul_high(u64(count)) < count
-
-  quotient_bound(Int(bits) * count, 1 << 64, count)
-}
-
 proof fn reversing_undoes_itself(bits: u64, width: Int) {
   require 1 <= width < 64, bits < u64(1) << width
   claim (bits.reverse_bits() >> (64 - width)).reverse_bits() >> (64 - width) == bits by bits

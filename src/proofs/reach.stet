@@ -48,3 +48,27 @@ pub proof fn entries_can_be_reached<Position: Number>(slots: Slots<Position>, ha
     }
   }
 }
+
+proof fn path_has_room<Position: Number>(slots: Slots<Position>, hash: u64) {
+  claim if slots.count(:entry) < group_size * slots.groups() {
+    any stride in 0..slots.groups() {
+      not is_full(slots.tags[group_at(hash, stride, slots.groups())])
+    }
+  } by {
+    group = slots.group_with_room(0)
+    prove group_at(hash, strides_to(hash, group, slots.groups()), slots.groups()) == group
+  }
+}
+
+spec fn Slots.group_with_room(self, first: Int) -> Int {
+  opaque
+
+  require 0 <= first <= @groups()
+  require count_from(@tags, @entries, first, :entry) < group_size * (@groups() - first)
+  decreases @groups() - first
+  claim first <= result < @groups() and not is_full(@tags[result])
+
+  if not is_full(@tags[first]) { return first }
+  prove count_in(@tags[first], @entries[first], :entry) == group_size
+  @group_with_room(first + 1)
+}

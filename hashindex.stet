@@ -42,13 +42,21 @@ pub fn HashIndex.new(capacity: Size = 0) -> HashIndex<Position> {
 }
 
 // The number of entries.
-pub fn HashIndex.size(self) -> Size { @slots.live }
+pub fn HashIndex.size(self) -> Size {
+  claim result == @slots.count(:entry)
+
+  @slots.live
+}
 
 // The number of entries that it can hold before it grows.
 pub fn HashIndex.capacity(self) -> Int { sizing.capacity_of(@slots.groups()) }
 
 // The number of slots that removals have left marked, which lookups have to pass over.
-pub fn HashIndex.deletion_markers(self) -> Size { @slots.markers }
+pub fn HashIndex.deletion_markers(self) -> Size {
+  claim result == @slots.count(:marker)
+
+  @slots.markers
+}
 
 // Returns the position of a record that matches. It only asks about those whose tag is the hash's.
 pub inline fn HashIndex.find<Position: Number, E>(
@@ -263,6 +271,12 @@ pub fn HashIndex.clean_up(edit self, hash_of: fn(Position) -> u64) {
 
 // Calls `visit` with each position, in no particular order. It stops at the first call that fails.
 pub fn HashIndex.each<Position: Number, E>(self, visit: fn(Position) fails E) fails E {
+  claim if succeeds {
+    every slot: Slot {
+      Slots.visit_slot(_, slot).calls.size == Int(@slots.is_live(slot))
+    }
+  }
+
   @slots.each(visit)
 }
 

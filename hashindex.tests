@@ -244,6 +244,15 @@ test "each and remap reach every entry once, in a table of any size" {
   }
 }
 
+test "a hash_of that gives the wrong hashes loses no position" {
+  var index = HashIndex<Int>.new()
+  for key in 0..300 { index.insert_new(7, key, at => Hashing.good.of(at + key)) }
+  index.remap(at => if at < 200 { at } else { none })
+  index.clean_up(at => Hashing.three_values.of(at))
+  expect index.size() == 200 and index.deletion_markers() == 0
+  expect positions(index) == List.filled_by(200, key => key)
+}
+
 data Unreadable { position: Int }
 
 test "a closure's failure reaches the caller" {

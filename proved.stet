@@ -87,7 +87,7 @@ pub fn IndexedList.swap(edit self, first: Size, second: Size) {
 }
 
 pub fn IndexedList.clean_up(edit self) {
-  claim @keys == old @keys
+  claim @keys == old @keys and @index.deletion_markers() == 0
   claim never panics
   claim terminates
 
@@ -96,3 +96,50 @@ pub fn IndexedList.clean_up(edit self) {
 }
 
 fn hash_at(keys: [Key], at: Int) -> u64 { keys.get(at)?.hash else 0 }
+
+// What a caller's functions say about a position. None of it has to be true.
+pub data Answers { is_match: Bool?, hash: u64, new_position: u32? }
+
+pub data Unreadable {}
+
+pub type Call =
+  | find(u64)
+  | find_or_reserve(u64, u32)
+  | insert_new(u64, u32)
+  | remove(u64)
+  | move(u64, u32, u32)
+  | swap(u64, u32, u64, u32)
+  | remap
+  | clean_up
+  | each
+
+// Even a caller who breaks the README's rules can't make a call panic or hang. This also has each
+// call's own claims proved for u32 positions, whatever its functions return.
+pub fn make_any_call(edit index: HashIndex<u32>, call: Call, answers: [Answers]) {
+  claim never panics
+  claim terminates
+
+  match call {
+    :find(hash) => _ = index.find(hash, at => is_match(answers, at))
+    :find_or_reserve(hash, position) => _ = index.find_or_reserve(
+      hash,
+      position,
+      at => is_match(answers, at),
+      at => hash_for(answers, at),
+    )
+    :insert_new(hash, position) => index.insert_new(hash, position, at => hash_for(answers, at))
+    :remove(hash) => _ = index.remove(hash, at => is_match(answers, at))
+    :move(hash, from, to) => index.move(hash, from, to)
+    :swap(first_hash, first, second_hash, second) =>
+      index.swap(first_hash, first, second_hash, second)
+    :remap => index.remap(at => answers.get(at)?.new_position)
+    :clean_up => index.clean_up(at => hash_for(answers, at))
+    :each => index.each(at => { _ = is_match(answers, at) })
+  }
+}
+
+fn is_match(answers: [Answers], at: u32) -> Bool {
+  answers.get(at)?.is_match else fail Unreadable {}
+}
+
+fn hash_for(answers: [Answers], at: u32) -> u64 { answers.get(at)?.hash else 0 }

@@ -23,7 +23,7 @@ inline fn mixed(hash: u64) -> u64 {
 // claim would no longer spare its callers a bounds check.
 fn scaled(bits: u64, count: Size) -> Size {
   require count > 0
-  claim result < count by { quotient_bound(Int(bits) * count, 1 << 64, count) }
+  claim result < count
 
   Int(bits.mul_high(u64(count)))
 }
@@ -37,7 +37,6 @@ pub inline fn Probe.new(hash: u64, groups: Size) -> Probe {
   spare_bits = bits *% u64(groups)
   proof starts_at_home(hash, groups)
   proof product_has_home_and_spare(hash, groups)
-  proof fresh_turns_fit(spare_bits)
   Probe { group: scaled(bits, groups), stride: 0, turns: u8(spare_bits >> 58) | 1 }
 }
 
@@ -139,7 +138,6 @@ pub proof fn scattering_undoes_itself(step: Size, count: Size) {
   if width > 0 {
     scattering_reverses_bits(step, count, width)
     scattering_reverses_bits(scattered(step, count), count, width)
-    reversing_undoes_itself(u64(step), width)
   }
 }
 

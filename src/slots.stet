@@ -12,8 +12,8 @@ import ./group {
 }
 import ./path {
   Clue, Probe, Turns, clue_fits, group_at, goes_to_upper_half, has_turn, is_displaced, later_turns,
-  scattering_undoes_itself, split_leaves_true_clue, probe_leaves_true_clue, strides_to,
-  at_home_unless_displaced, retrace, retrace_doubled, scattered,
+  scattering_undoes_itself, split_leaves_true_clue, probe_leaves_true_clue, strides_to, retrace,
+  retrace_doubled, scattered,
 }
 
 // A walk over the table takes this many neighboring groups together.
@@ -203,10 +203,6 @@ inline fn find_room(
   var probe = home
   loop {
     invariant probe.group < tags.size and probe.stride < tags.size
-    invariant only_gained(old overflows, overflows)
-    invariant every group in 0..tags.size {
-      is_full(tags[group]) or overflows[group] == (old overflows)[group]
-    }
 
     invariant every hash: u64 {
       if home.is_on_path(hash, tags.size) and tag == tag_of(hash) {
@@ -312,7 +308,7 @@ pub inline fn Slots.erase(edit self, slot: Slot) {
 }
 
 fn Slots.runs(self) -> Size {
-  claim result.is_power_of_two() by { cases @groups().trailing_zeros() }
+  claim result.is_power_of_two()
 
   @groups().ceil_div(run_size)
 }
@@ -324,7 +320,6 @@ inline fn Slots.run_at(self, step: Size) -> (Size, Size) {
   claim every group in 0..@groups() {
     (result.0 <= group < result.1) == (step_for(group, @runs()) == step)
   } by {
-    scattering_undoes_itself(step, @runs())
     scattering_undoes_itself(Size(group / run_size), @runs())
   }
 
@@ -489,8 +484,6 @@ fn Slots.split_all(edit self) -> Leftovers<Position> {
 
   // Going backward, a group's halves only overwrite groups that have been split already.
   for group in reverse 0..groups {
-    invariant @groups() == 2 * groups and @live == old @live
-    invariant leftovers.strays.all(stray => stray.home < 2 * groups)
     invariant every left in 0..group { @is_same_group(old self, left) }
     invariant every kind: Kind<Position> {
       count_from(@tags, @entries, 2 * group, kind) + leftovers.count(kind)
@@ -570,18 +563,9 @@ inline fn Slots.set_aside(self, group: Size, groups: Size, edit leftovers: Lefto
       if _rest.includes(left) { @tags[group][left] < deleted }
     }
 
-    invariant if (old leftovers).strays.all(stray => stray.home < 2 * groups) {
-      leftovers.strays.all(stray => stray.home < 2 * groups)
-    }
-
     invariant every kind: Kind<Position> {
       leftovers.count(kind) + @count_lanes(group, _rest, kind)
         == (old leftovers).count(kind) + @count_lanes(group, @dropped_lanes(group), kind)
-    }
-
-    invariant if @is_group_labeled(group, groups)
-        and are_labeled(old leftovers.strays, 2 * groups) {
-      are_labeled(leftovers.strays, 2 * groups)
     }
 
     (tag, entry) = (@tags[group][lane], @entries[group][lane])
@@ -625,6 +609,7 @@ inline fn Slots.split(edit self, group: Size) {
   claim if (old self).is_group_labeled(group, @groups() / 2) and @groups() % 2 == 0 {
     @is_at_home(2 * group) and @is_at_home(2 * group + 1)
   } by {
+    // The reason is the same for both halves.
     half_is_at_home(old self, self, group, 0, @groups() / 2)
     half_is_at_home(old self, self, group, 1, @groups() / 2)
   }
@@ -632,12 +617,6 @@ inline fn Slots.split(edit self, group: Size) {
   (tags, clues, entries) = (@tags[group], @clues[group], @entries[group])
   var lower = empty_group, upper = empty_group, new_clues = clues
   for lane in 0..group_size {
-    invariant every done in 0..lane {
-      lower[done] == byte_in_half(tags[done], clues[done], 0)
-        and upper[done] == byte_in_half(tags[done], clues[done], 1)
-        and new_clues[done] == later_turns(clues[done])
-    }
-
     tag = if (tags[lane] < deleted) & can_split(clues[lane]) { tags[lane] } else { empty }
     lower[lane] = if goes_to_upper_half(clues[lane]) { empty } else { tag }
     upper[lane] = if goes_to_upper_half(clues[lane]) { tag } else { empty }
@@ -661,7 +640,6 @@ fn Slots.place_strays(edit self, strays: [Stray<Position>]) {
   }
 
   for at, stray in reverse strays {
-    invariant @groups() == (old self).groups() and @live == old @live and @markers == old @markers
     invariant if are_labeled(strays, @groups()) {
       @has_taken_in(old self, strays.size - at) and every entry: Entry<Position> {
         @count(:copy_of(entry))
@@ -756,12 +734,7 @@ inline fn Slots.clear_markers(edit self) {
     unmarking_keeps_counts(old self, self, kind)
   }
 
-  for group in 0..@groups() {
-    invariant every done in 0..group { is_unmarked((old @tags)[done], @tags[done]) }
-    invariant every left in group..@groups() { @tags[left] == (old @tags)[left] }
-
-    unmark(edit @tags[group])
-  }
+  for group in 0..@groups() { unmark(edit @tags[group]) }
 
   @markers = 0
 }

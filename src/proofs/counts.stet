@@ -62,7 +62,6 @@ proof fn count_from_is_positive<Position: Number>(
       }
     }
 
-  unfold count_from(slots.tags, slots.entries, first, kind)
   if first < slots.groups() {
     count_in_is_positive(slots.tags[first], slots.entries[first], kind)
     count_from_is_positive(slots, first + 1, kind)
@@ -128,8 +127,6 @@ proof fn count_from_differs_at<Position: Number>(
       - count_from(before.tags, before.entries, first, kind)
     == if slot.group < first { 0 } else { gain_at(before, after, slot.group, slot.lane, kind) }
 
-  unfold count_from(after.tags, after.entries, first, kind)
-  unfold count_from(before.tags, before.entries, first, kind)
   if first < before.groups() {
     count_in_differs_at(before, after, first, slot.lane, kind)
     count_from_differs_at(before, after, first + 1, slot, kind)

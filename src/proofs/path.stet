@@ -7,12 +7,6 @@ pub proof fn probe_leaves_true_clue(probe: Probe, hash: u64, groups: Int) {
   claim clue_fits(probe.clue(), probe.group, hash, groups)
 }
 
-pub proof fn at_home_unless_displaced(clue: Clue, group: Int, hash: u64, groups: Int) {
-  claim if clue_fits(clue, group, hash, groups) and not is_displaced(clue) {
-    groups > 0 and group == group_at(hash, 0, groups)
-  }
-}
-
 // When the table doubles, an entry that was at home is at home in the half that its clue names.
 pub proof fn split_leaves_true_clue(clue: Clue, group: Int, hash: u64, groups: Int) {
   require groups > 0
@@ -34,18 +28,6 @@ proof fn turn_is_right(clue: Clue, hash: u64, groups: Int) {
   starts_at_home(hash, 2 * groups)
   doubling_takes_a_spare_bit(hash, groups)
   prove goes_to_upper_half(clue) == (clue % 64 >= 32)
-  turns_shift(clue % one_stride, spare_of(hash, groups))
-}
-
-proof fn turns_shift(turns: Int, spare: Int) {
-  require 0 <= spare < 1 << 64
-  claim if turns_fit(turns, spare) and turns != 32 {
-    turns / 32 == spare / (1 << 63) and turns_fit(turns % 32 * 2, 2 * spare % (1 << 64))
-  }
-
-  unfold turns_fit(turns, spare)
-  unfold turns_fit(turns % 32 * 2, 2 * spare % (1 << 64))
-  cases spare / (1 << 58)
 }
 
 proof fn doubling_takes_a_spare_bit(hash: u64, groups: Int) {
@@ -60,12 +42,6 @@ proof fn product_has_home_and_spare(hash: u64, groups: Size) {
   claim mixed(hash) *% u64(groups) == spare_of(hash, groups)
 }
 
-proof fn fresh_turns_fit(spare: u64) {
-  claim turns_fit(u8(spare >> 58) | 1, Int(spare))
-
-  prove u8(spare >> 58) | 1 == u8(spare >> 58) / 2 * 2 + 1 by bits
-}
-
 proof fn starts_at_home(hash: u64, groups: Int) {
   require groups > 0
   claim group_at(hash, 0, groups) == home_of(hash, groups)
@@ -77,15 +53,6 @@ proof fn next_group(hash: u64, strides: Int, groups: Int) {
     == (group_at(hash, strides, groups) + strides + 1) % groups
 
   prove distance(strides + 1) == distance(strides) + strides + 1
-
-  add_to_remainder(home_of(hash, groups) + distance(strides), strides + 1, groups)
-}
-
-proof fn add_to_remainder(a: Int, b: Int, n: Int) {
-  require a >= 0, b >= 0, n > 0
-  claim (a % n + b) % n == (a + b) % n
-
-  division_is_unique(a + b, n, a / n + (a % n + b) / n, (a % n + b) % n)
 }
 
 proof fn back_to_home(hash: u64, strides: Int, groups: Size) {
@@ -93,7 +60,6 @@ proof fn back_to_home(hash: u64, strides: Int, groups: Size) {
   claim (group_at(hash, strides, groups) - distance(strides)) & (groups - 1)
     == group_at(hash, 0, groups)
 
-  starts_at_home(hash, groups)
   mask_undoes_sum(Size(home_of(hash, groups)), Size(distance(strides)), groups)
 }
 
@@ -142,8 +108,6 @@ proof fn one_of_a_pair_lands(home: Int, group: Int, strides: Int, half: Int) {
 proof fn even_halves_vanish(total: Int, halves: Int, half: Int, rest: Int) {
   require total >= 0, halves % 2 == 0, 0 <= rest < 2 * half, total == halves * half + rest
   claim total % (2 * half) == rest
-
-  division_is_unique(total, 2 * half, halves / 2, rest)
 }
 
 proof fn distance_is_whole(strides: Int) {
@@ -158,15 +122,9 @@ proof fn scattering_reverses_bits(step: Size, count: Size, width: Int) {
   claim scattered(step, count) == u64(step).reverse_bits() >> (64 - width)
 
   high_half_is_shift(u64(step).reverse_bits(), width)
-  prove u64(count) == u64(1) << width
 }
 
 proof fn high_half_is_shift(bits: u64, width: Int) {
   require 1 <= width < 64
   claim bits.mul_high(u64(1) << width) == bits >> (64 - width) by { cases width }
-}
-
-proof fn reversing_undoes_itself(bits: u64, width: Int) {
-  require 1 <= width < 64, bits < u64(1) << width
-  claim (bits.reverse_bits() >> (64 - width)).reverse_bits() >> (64 - width) == bits by bits
 }

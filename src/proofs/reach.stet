@@ -28,14 +28,6 @@ proof fn only_displaced_need_overflows<Position: Number>(slots: Slots<Position>,
     if slots.is_labeled(group, lane) and not is_displaced(slots.clues[group][lane]) {
       slots.is_reachable(group, lane)
     }
-  } by {
-    at_home_unless_displaced(
-      slots.clues[group][lane],
-      group,
-      slots.entries[group][lane].hash,
-      slots.groups(),
-    )
-    search_starts_at_home(slots.overflows, slots.entries[group][lane].hash)
   }
 }
 

@@ -1,0 +1,243 @@
+// Growing the table.
+
+part of slots
+
+// An entry that has been taken out, to be placed again.
+data Stray<Position: Number> { home: Size, turns: Turns, tag: u8, entry: Entry<Position> }
+
+inline fn Stray.start(self) -> Probe { Probe { group: @home, stride: 0, turns: @turns } }
+
+// The entries that splitting drops. Those whose clues don't tell their new homes have to be hashed.
+data Leftovers<Position: Number> { strays: List<Stray<Position>>, to_hash: List<Entry<Position>> }
+
+// Doubles the table where it is. Most entries are at home, and go to the same lane of one of its
+// halves. The others are placed again afterward.
+pub fn Slots.double(edit self, hash_of: fn(Position) -> u64) {
+  claim @groups() == 2 * (old self).groups() and @live == old @live and @markers == 0
+  claim if (old self).is_sound() { @is_sound() and @only_full_groups_overflow() }
+  claim if (old self).is_sound() and (old self).agrees_with(hash_of) { @has_same_entries(old self) }
+
+  var leftovers = @split_all()
+  @place_strays(leftovers.strays)
+  prove if (old self).agrees_with(hash_of) {
+    every entry in leftovers.to_hash { hash_of(entry.position) == entry.hash }
+  } by {
+    prove every entry in leftovers.to_hash { (old self).count(:copy_of(entry)) > 0 }
+  }
+
+  @place_hashed(edit leftovers.to_hash, hash_of)
+}
+
+fn Slots.split_all(edit self) -> Leftovers<Position> {
+  claim @groups() == 2 * (old self).groups() and @live == old @live and @markers == 0
+  claim result.strays.all(stray => stray.home < @groups())
+  claim @has_no_overflows() and @count(:marker) == 0
+  claim @count(:entry) + result.strays.size + result.to_hash.size == (old self).count(:entry)
+  claim every entry: Entry<Position> {
+    @count(:copy_of(entry)) + result.count(:copy_of(entry)) == (old self).count(:copy_of(entry))
+  }
+
+  claim if (old self).is_sound() { @is_in_order() and are_labeled(result.strays, @groups()) }
+
+  groups = @groups()
+  var leftovers = Leftovers<Position> { strays: [], to_hash: [] }
+  @add_groups()
+
+  // Going backward, a group's halves only overwrite groups that have been split already.
+  for group in reverse 0..groups {
+    invariant every left in 0..group { @is_same_group(old self, left) }
+    invariant every kind: Kind<Position> {
+      count_from(@tags, @entries, 2 * group, kind) + leftovers.count(kind)
+        == if kind is :marker { 0 } else { count_from(old @tags, old @entries, group, kind) }
+    }
+
+    invariant if (old self).is_sound() {
+      are_labeled(leftovers.strays, 2 * groups)
+        and every done in 2 * group..2 * groups { @is_at_home(done) }
+    }
+
+    prove if (old self).is_sound() { @is_group_labeled(group, groups) }
+    @set_aside(group, groups, edit leftovers)
+    @split(group)
+  }
+
+  @markers = 0
+  @overflows.fill(no_overflow)
+  prove every group in 0..@groups() {
+    if @is_at_home(group) {
+      every lane in 0..group_size { @is_reachable(group, lane) }
+    }
+  } by {
+    only_displaced_need_overflows(self, group)
+  }
+
+  leftovers
+}
+
+fn Slots.add_groups(edit self) {
+  claim @groups() == 2 * (old self).groups() and @live == old @live
+  claim every group in 0..(old self).groups() { @is_same_group(old self, group) }
+
+  unused = Entry<Position>.new(0, 0)
+  groups = doubled(@groups())
+  extend_list(edit @tags, groups, empty_group)
+  extend_list(edit @overflows, groups, no_overflow)
+  extend_list(edit @clues, groups, [u8(0); group_size])
+  extend_list(edit @entries, groups, [unused; group_size])
+}
+
+fn doubled(groups: Size) -> Int {
+  require groups.is_power_of_two()
+  claim result == 2 * groups and result.is_power_of_two()
+
+  2 * groups
+}
+
+fn extend_list<T: Plain>(edit items: List<T>, size: Size, filler: T) {
+  require size >= items.size, size.is_power_of_two()
+  claim items.size == size and items.size.is_power_of_two()
+
+  items.reserve_exact(size - items.size)
+  items.grow_to(size, filler)
+}
+
+inline fn can_split(clue: Clue) -> Bool { has_turn(clue) & (not is_displaced(clue)) }
+
+// Saves the entries that splitting this group will drop. `groups` is the table's old size.
+inline fn Slots.set_aside(self, group: Size, groups: Size, edit leftovers: Leftovers<Position>) {
+  require groups.is_power_of_two(), group < groups <= @groups()
+  claim if (old leftovers).strays.all(stray => stray.home < 2 * groups) {
+    leftovers.strays.all(stray => stray.home < 2 * groups)
+  }
+
+  claim every kind: Kind<Position> {
+    leftovers.count(kind)
+      == (old leftovers).count(kind) + @count_lanes(group, @dropped_lanes(group), kind)
+  }
+
+  claim if @is_group_labeled(group, groups) and are_labeled(old leftovers.strays, 2 * groups) {
+    are_labeled(leftovers.strays, 2 * groups)
+  }
+
+  for lane in @dropped_lanes(group) {
+    invariant every left in 0..group_size {
+      if _rest.includes(left) { @tags[group][left] < deleted }
+    }
+
+    invariant every kind: Kind<Position> {
+      leftovers.count(kind) + @count_lanes(group, _rest, kind)
+        == (old leftovers).count(kind) + @count_lanes(group, @dropped_lanes(group), kind)
+    }
+
+    (tag, entry) = (@tags[group][lane], @entries[group][lane])
+    match retrace_doubled(group, @clues[group][lane], groups) {
+      some(home) => leftovers.strays.push(Stray { home: home.group, turns: home.turns, tag, entry })
+      none => leftovers.to_hash.push(entry)
+    }
+
+    proof one_lane_fewer(self, group, lane)
+  }
+}
+
+inline fn Slots.dropped_lanes(self, group: Size) -> Lanes {
+  require group < @groups()
+  claim every lane in 0..group_size {
+    result.includes(lane) == (@tags[group][lane] < deleted and not can_split(@clues[group][lane]))
+  }
+
+  (tags, clues) = (@tags[group], @clues[group])
+  lanes_where(at => (tags[at] < deleted) & (not can_split(clues[at])))
+}
+
+// Shares out a group's entries between its two halves, and drops those that can't be split.
+inline fn Slots.split(edit self, group: Size) {
+  require 2 * group + 1 < @groups()
+  claim @groups() == (old self).groups() and @live == old @live
+  claim every other in 0..@groups() { other / 2 == group or @is_same_group(old self, other) }
+  claim every kind: Kind<Position> {
+    count_from(@tags, @entries, 2 * group, kind)
+        + (old self).count_lanes(group, (old self).dropped_lanes(group), kind)
+      == count_from(old @tags, old @entries, 2 * group + 2, kind)
+        + if kind is :marker {
+          0
+        } else {
+          count_in((old @tags)[group], (old @entries)[group], kind)
+        }
+  } by {
+    split_keeps_counts(old self, self, group, kind)
+  }
+
+  claim if (old self).is_group_labeled(group, @groups() / 2) and @groups() % 2 == 0 {
+    @is_at_home(2 * group) and @is_at_home(2 * group + 1)
+  } by {
+    // The reason is the same for both halves.
+    half_is_at_home(old self, self, group, 0, @groups() / 2)
+    half_is_at_home(old self, self, group, 1, @groups() / 2)
+  }
+
+  (tags, clues, entries) = (@tags[group], @clues[group], @entries[group])
+  var lower = empty_group, upper = empty_group, new_clues = clues
+  for lane in 0..group_size {
+    tag = if (tags[lane] < deleted) & can_split(clues[lane]) { tags[lane] } else { empty }
+    lower[lane] = if goes_to_upper_half(clues[lane]) { empty } else { tag }
+    upper[lane] = if goes_to_upper_half(clues[lane]) { tag } else { empty }
+    new_clues[lane] = later_turns(clues[lane])
+  }
+
+  for half in 0..2 {
+    @tags[2 * group + half] = if half == 0 { lower } else { upper }
+    @clues[2 * group + half] = new_clues
+    @entries[2 * group + half] = entries
+  }
+}
+
+fn Slots.place_strays(edit self, strays: [Stray<Position>]) {
+  claim @groups() == (old self).groups() and @live == old @live and @markers == old @markers
+  claim if are_labeled(strays, @groups()) {
+    @has_taken_in(old self, strays.size) and every entry: Entry<Position> {
+      @count(:copy_of(entry))
+        == (old self).count(:copy_of(entry)) + strays.count(stray => stray.entry == entry)
+    }
+  }
+
+  for at, stray in reverse strays {
+    invariant if are_labeled(strays, @groups()) {
+      @has_taken_in(old self, strays.size - at) and every entry: Entry<Position> {
+        @count(:copy_of(entry))
+          == (old self).count(:copy_of(entry)) + strays[at..].count(done => done.entry == entry)
+      }
+    }
+
+    _ = @place(stray.start(), stray.tag, stray.entry)
+  }
+}
+
+inline fn Slots.place_hashed(
+  edit self,
+  edit entries: [Entry<Position>],
+  hash_of: fn(Position) -> u64,
+) {
+  spec is_agreed = every entry in old entries { hash_of(entry.position) == entry.hash }
+
+  claim @groups() == (old self).groups() and @live == old @live and @markers == old @markers
+  claim @has_taken_in(old self, entries.size)
+  claim if is_agreed {
+    every entry: Entry<Position> {
+      @count(:copy_of(entry)) == (old self).count(:copy_of(entry)) + (old entries).count_of(entry)
+    }
+  }
+
+  // Reading the records in their own order, and not the table's, saves cache misses.
+  entries.sort_by(entry => entry.position)
+  for at, entry in entries {
+    invariant @groups() == (old self).groups() and @live == old @live and @markers == old @markers
+    invariant @has_taken_in(old self, at)
+    invariant if is_agreed {
+      every other: Entry<Position> {
+        @count(:copy_of(other)) == (old self).count(:copy_of(other)) + entries[..at].count_of(other)
+      }
+    }
+
+    _ = @place_by_hash(hash_of(entry.position), entry.position)
+  }
+}

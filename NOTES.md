@@ -13,11 +13,15 @@
 5. The table grows only when my live entries need the room.
 6. Find-or-reserve never gives one key a second entry.
 7. Once I've told the table that records moved, each is found at its new position, and the rest where they were.
+8. `each` and `remap` come to every entry exactly once.
+9. `size` and `deletion_markers` say how many entries and markers the table really has.
 
 ## Other rules
 - A hash whose low byte is 254 or 255 has the tag 253, since those two bytes mark deleted and empty slots.
 - A capacity is rounded up to 13 times a power of two, so even an empty index has 16 slots.
 - A removal leaves a deletion marker only if its group has no empty slot, and a new entry can take a marker's slot.
+- Growing and cleaning forget which groups the removed entries had passed, so those no longer lengthen a search.
+- If `hash_of` returns the wrong hash for a record, its entry is indexed under that hash from then on.
 - A `move` or a `swap` that fails changes nothing.
 - If `insert_new` is given one key twice, both entries are kept, and `find` and `remove` may pick either.
 - Growing hashes a record at most once, in the order of their positions. Cleaning may hash one more than once, in any order.

@@ -72,12 +72,33 @@ Nanoseconds for each call, with names of 40 bytes, on one AMD EPYC core. To repe
 The index of 10 million names takes 103 MB, where the Map's copies of them alone take 400 MB. It grows by extending its lists, and not by filling a second table.
 
 ## What's proved, and what's tested
-Proved, for u32 and Int positions:
-- A record is compared only when its slot's tag is the hash's. That a tag stays with its own record is only tested.
-- Adding an entry grows the table exactly when the live entries are at capacity, however many markers there are. Find-or-reserve never grows it for a key that it finds.
-- Cleaning keeps the table's size, and allocates nothing apart from what `hash_of` does.
-- Freeing a slot changes no other slot, and doesn't change which groups end a search. That every other entry is therefore still found is only tested.
+Proved of every index, at any size and with any hashes:
+- Each entry has its own hash's tag and a true clue to its home, and a search for that hash reaches it. So removing one entry never makes another unreachable.
+- `size()` and `deletion_markers()` agree with the tag bytes.
 
-Only tested: that lookups give the right answers, that find-or-reserve never adds a key twice, that repairs work, and that growing and cleaning keep every entry and leave no marker. The tests compare the index with a plain search of a list, with good hashes and with ones that all collide, and with a Map on thousands of names. They also replace every entry in a full table of 1.7 million.
+Proved of each call, in [hashindex.stet](hashindex.stet) and src/:
+- A lookup returns an indexed position that matches, or none only if no entry under that hash does. `remove` takes out one entry at that position, and keeps the rest.
+- A record is compared only when its tag is the hash's, and never beyond the first group whose overflow bits say that the tag hasn't passed it.
+- Find-or-reserve adds an entry only if none under that hash matches, even by its shortcut. Otherwise it changes nothing.
+- Adding an entry grows the table exactly when the live entries are at capacity. If markers fill it, it's cleaned at the same size, and that allocates nothing apart from what `hash_of` does.
+- Growing and cleaning leave no marker. They keep every entry, if `hash_of` returns the hashes that the entries were added under.
+- `move` and `swap` change just the entries that you name, if each position is indexed only under the hash that you give. `remap` gives every entry its new position or removes it, and `each` comes to every entry once.
+- A call that fails changes nothing.
 
-Indexes and sums that aren't proved to be in range are checked at run time.
+Proved of calls together, in [proved.stet](proved.stet):
+- For a list that's kept with an index of Int positions, through any additions, removals, swaps and cleanings, a lookup gives the same answer as a search of the whole list, and no key is stored twice.
+- No call on that index panics or hangs. Nor does one on any index of u32 positions, even if your functions give wrong answers. That supposes that they return, and that memory doesn't run out.
+
+Where the proofs stop:
+- They're checked for u32 and Int positions, and for the functions that this project passes in. Those include ones that read their answers from an arbitrary list. What's proved about a function's answers holds only if it edits nothing and uses no port.
+- The claims about comparing and visiting are about the two one-line helpers that call `matches` and `visit`. That nothing else calls them, and that `visit` gets the entry's position, is only tested.
+- Nothing checks your part, above.
+
+Only tested:
+- Which records growing and cleaning hash, and that `remap` asks about each position once.
+- That hashes spread evenly, so that few records are compared.
+- That cleaning forgets which groups the removed entries had passed, which keeps searches short. That's proved for growing, but for cleaning only when every entry is at home.
+
+The tests also compare the index with a plain search of a list, with good hashes and with ones that all collide, and with a Map on thousands of names. They replace, move and visit every entry in a full table of 1.7 million.
+
+`stet add` reports 6 guards and 1 call of `panic`, which are checked at run time. Five guards are on counters, one is on an entry's home as the table grows, and the panic is for a table with no free slot. The proofs in proved.stet show that none of them is set off.

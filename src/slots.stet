@@ -5,8 +5,8 @@
 // in its overflow. So a search can stop at the first group that doesn't. soundness.stet states that
 // rule and the table's others, as `is_sound`.
 //
-// The claims here say "if it was sound" and don't use `proved require`, since every program that
-// imports the package would have to prove that again.
+// The pub functions claim "if it was sound", in place of a `proved require`, which each program
+// that imports the package would have to prove again.
 
 part cleaning, doubling, soundness, walking, proofs/counts, proofs/doubling, proofs/reach
 
@@ -15,9 +15,9 @@ import ./group {
   lanes_where, lanes_with, live_lanes, no_overflow, tag_of,
 }
 import ./path {
-  Clue, Probe, Turns, clue_fits, group_at, goes_to_upper_half, has_turn, is_displaced, later_turns,
-  scattering_undoes_itself, split_leaves_true_clue, probe_leaves_true_clue, strides_to, retrace,
-  retrace_doubled, scattered,
+  Clue, Probe, Turns, clue_fits, goes_to_upper_half, group_at, has_turn, is_displaced, later_turns,
+  probe_leaves_true_clue, retrace, retrace_doubled, scattered, scattering_undoes_itself,
+  split_leaves_true_clue, strides_to,
 }
 
 // Only the position takes any memory. The hash that it was added under is there for the proofs.

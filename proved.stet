@@ -95,6 +95,14 @@ pub fn IndexedList.clean_up(edit self) {
   @index.clean_up(at => hash_at(@keys, at))
 }
 
+// This also has the claim on `each` proved for Int positions.
+pub fn IndexedList.walk(self) {
+  claim never panics
+  claim terminates
+
+  @index.each(_ => {})
+}
+
 fn hash_at(keys: [Key], at: Int) -> u64 { keys.get(at)?.hash else 0 }
 
 // What a caller's functions say about a position. None of it has to be true.

@@ -244,6 +244,28 @@ test "each and remap reach every entry once, in a table of any size" {
   }
 }
 
+test "a sample that's copied in the order of each hashes and compares few records" {
+  var visited = List<Int>(), sample = HashIndex<Int>.new(), hashed = 0, compared = 0
+  filled(:good, 50_000).each(key => visited.push(key))
+  for key in visited[..1000] {
+    _ = sample.find_or_reserve(
+      Hashing.good.of(key),
+      key,
+      at => {
+        compared += 1
+        at == key
+      },
+      at => {
+        hashed += 1
+        Hashing.good.of(at)
+      },
+    )
+  }
+
+  // The keys below 1000 take 26 hashes and 37 comparisons.
+  expect sample.size() == 1000 and hashed < 100 and compared < 100
+}
+
 test "a hash_of that gives the wrong hashes loses no position" {
   var index = HashIndex<Int>.new()
   for key in 0..300 { index.insert_new(7, key, at => Hashing.good.of(at + key)) }

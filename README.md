@@ -53,12 +53,12 @@ The index can't see your records, so it can't check these.
 ## Size and speed
 The table doubles when you add an entry and live ones already take 13 of every 16 slots. If it's deletion markers that have brought it to 14 of 16, it cleans itself in the same memory. With a good hash, either one hashes only about one record in 50. It never shrinks.
 
-[bench/load.stet](bench/load.stet) fills a list with names of 30 to 80 bytes, looks them up, replaces them, and repairs the index after a sort. These are its seconds on one core of a shared AMD EPYC, where they vary by a third from run to run. Most of the time goes to cache misses on the records and their names.
+[bench/load.stet](bench/load.stet) fills a list with names of 30 to 80 bytes, looks them up, replaces them, and repairs the index after a sort. These are its seconds on one core of a shared Intel Xeon, where they vary by a third from run to run. Most of the time goes to cache misses on the records and their names.
 
 | | Fill | Lookups | Turnover | Repair |
 |-|-:|-:|-:|-:|
-| 6.5 million records, 10 million lookups and replacements | 2.4 | 3.0 | 10.3 | 0.05 |
-| The same scaled to 50,000 records, 100 times | 0.7 | 1.0 | 3.1 | 0.01 |
+| 6.5 million records, 10 million lookups and replacements | 1.3 | 2.0 | 6.2 | 0.05 |
+| The same scaled to 50,000 records, 100 times | 0.4 | 0.5 | 1.5 | 0.02 |
 
 Nanoseconds for each call, with names of 40 bytes, on one AMD EPYC core. To repeat this, build bench/main.stet with `stet build bench/main.stet -o tmp/bench`, and run `tmp/bench 10000000`.
 

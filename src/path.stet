@@ -119,7 +119,7 @@ pub inline fn retrace_doubled(group: Size, clue: Clue, groups: Size) -> Probe? {
   }
 }
 
-// Which of a table's `count` parts a walk visits at each step. The steps so far are always spread
+// Which of a table's `count` groups a walk visits at each step. The steps so far are always spread
 // evenly, or else entries that a caller copies from a large table would pile up at the start of a
 // small one.
 pub inline fn scattered(step: Size, count: Size) -> Size {
@@ -129,7 +129,7 @@ pub inline fn scattered(step: Size, count: Size) -> Size {
   scaled(u64(step).reverse_bits(), count)
 }
 
-// A walk visits every part exactly once, since the part tells the step.
+// A walk visits every group exactly once, since the group tells the step.
 pub proof fn scattering_undoes_itself(step: Size, count: Size) {
   require count.is_power_of_two(), step < count
   claim scattered(scattered(step, count), count) == step

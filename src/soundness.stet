@@ -99,19 +99,18 @@ pub spec fn Slots.is_live(self, slot: Slot) -> Bool {
 }
 
 // The step at which a walk over the table takes this group.
-spec fn step_for(group: Size, runs: Size) -> Int {
+spec fn step_for(group: Size, groups: Size) -> Int {
   opaque
 
-  require runs > 0
-  claim 0 <= result < runs
+  require groups > 0
+  claim 0 <= result < groups
 
-  scattered(group / run_size, runs)
+  scattered(group, groups)
 }
 
-// A walk that has come to this step and this group has already been to the slot.
-spec fn Slots.is_walked(self, slot: Slot, step: Int, group: Int) -> Bool {
-  its_step = step_for(slot.group, @runs())
-  its_step < step or (its_step == step and slot.group < group)
+// A walk that has come to this step has already been to the slot.
+spec fn Slots.is_walked(self, slot: Slot, step: Int) -> Bool {
+  step_for(slot.group, @groups()) < step
 }
 
 // What a slot may be counted as.

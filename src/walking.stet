@@ -2,33 +2,25 @@
 
 part of slots
 
-// A walk over the table takes this many neighboring groups together.
-const run_size = 8
+// How many steps ahead a walk fetches its groups into the cache.
+const lookahead = 16
 
-fn Slots.runs(self) -> Size {
-  claim result.is_power_of_two()
-
-  @groups().ceil_div(run_size)
-}
-
-// Returns the groups that a walk over the table takes at this step, and fetches those for the next.
-inline fn Slots.run_at(self, step: Size) -> (Size, Size) {
-  require step < @runs()
-  claim result.0 <= result.1 <= @groups()
+// Returns the group that a walk over the table takes at this step. Taking its neighbors too would
+// be faster, but their entries would all have one home in a smaller table that they're copied to.
+inline fn Slots.group_for(self, step: Size) -> Size {
+  require step < @groups()
+  claim result < @groups()
   claim every group in 0..@groups() {
-    (result.0 <= group < result.1) == (step_for(group, @runs()) == step)
+    (group == result) == (step_for(group, @groups()) == step)
   } by {
-    scattering_undoes_itself(Size(group / run_size), @runs())
+    scattering_undoes_itself(group, @groups())
+    scattering_undoes_itself(step, @groups())
   }
 
-  upcoming = run_size * scattered(step + 1, @runs())
-  for offset in 0..run_size {
-    @tags.prefetch(upcoming + offset)
-    @entries.prefetch(upcoming + offset)
-  }
-
-  start = run_size * scattered(step, @runs())
-  (start, min(start + run_size, @groups()))
+  upcoming = scattered(step + lookahead, @groups())
+  @tags.prefetch(upcoming)
+  @entries.prefetch(upcoming)
+  scattered(step, @groups())
 }
 
 pub fn Slots.each<Position: Number, E>(self, visit: fn(Position) fails E) fails E {
@@ -37,35 +29,28 @@ pub fn Slots.each<Position: Number, E>(self, visit: fn(Position) fails E) fails 
     every slot: Slot { Slots.visit_slot(_, slot).calls.size == Int(@is_live(slot)) }
   }
 
-  for step in 0..@runs() {
+  for step in 0..@groups() {
     invariant every slot: Slot {
-      Slots.visit_slot(_, slot).calls.size == Int(@is_live(slot) and @is_walked(slot, step, 0))
+      Slots.visit_slot(_, slot).calls.size == Int(@is_live(slot) and @is_walked(slot, step))
     }
 
-    (start, end) = @run_at(step)
-    for group in start..end {
+    group = @group_for(step)
+    for lane in live_lanes(@tags[group]) {
+      invariant every left in 0..group_size {
+        if _rest.includes(left) { @tags[group][left] < deleted }
+      }
+
       invariant every slot: Slot {
-        Slots.visit_slot(_, slot).calls.size
-          == Int(@is_live(slot) and @is_walked(slot, step, group))
-      }
-
-      for lane in live_lanes(@tags[group]) {
-        invariant every left in 0..group_size {
-          if _rest.includes(left) { @tags[group][left] < deleted }
+        is_done = if slot.group == group {
+          not _rest.includes(slot.lane)
+        } else {
+          @is_walked(slot, step)
         }
 
-        invariant every slot: Slot {
-          is_done = if slot.group == group {
-            not _rest.includes(slot.lane)
-          } else {
-            @is_walked(slot, step, group)
-          }
-
-          Slots.visit_slot(_, slot).calls.size == Int(@is_live(slot) and is_done)
-        }
-
-        @visit_slot(Slot { group, lane }, visit)
+        Slots.visit_slot(_, slot).calls.size == Int(@is_live(slot) and is_done)
       }
+
+      @visit_slot(Slot { group, lane }, visit)
     }
   }
 }
@@ -80,29 +65,17 @@ pub fn Slots.remap(edit self, new_position: fn(Position) -> Position?) {
   claim @has_kept_sound(old self)
   claim every slot: Slot { @has_remapped(old self, slot, new_position) }
 
-  for step in 0..@runs() {
+  for step in 0..@groups() {
     invariant @has_kept_sound(old self)
     invariant every slot: Slot {
-      if @is_walked(slot, step, 0) {
+      if @is_walked(slot, step) {
         @has_remapped(old self, slot, new_position)
       } else {
         @has_left(old self, slot)
       }
     }
 
-    (start, end) = @run_at(step)
-    for group in start..end {
-      invariant @has_kept_sound(old self)
-      invariant every slot: Slot {
-        if @is_walked(slot, step, group) {
-          @has_remapped(old self, slot, new_position)
-        } else {
-          @has_left(old self, slot)
-        }
-      }
-
-      @remap_group(group, new_position)
-    }
+    @remap_group(@group_for(step), new_position)
   }
 }
 

@@ -10,7 +10,7 @@
 
 pub module
 
-import ./src/group { tag_of }
+import ./src/group { deleted, group_size, tag_of }
 import ./src/sizing { Upkeep }
 import ./src/slots { Entry, Slot, Slots, counts_match, entries_can_be_reached, slot_is_counted }
 
@@ -351,10 +351,22 @@ pub spec fn HashIndex.agrees_with(self, hash_of: fn(Position) -> u64) -> Bool {
   @slots.agrees_with(hash_of)
 }
 
-// Cite this to show `agrees_with` from what you know of `count`.
+// Cite this to show `agrees_with` from what you know of `count`, or that your functions are only
+// asked about positions that are indexed.
 pub proof fn count_covers_every_entry<Position: Number>(index: HashIndex<Position>) {
   claim every entry: Entry<Position> {
     index.slots.count(:copy_of(entry)) == index.count(entry.hash, entry.position)
+  }
+
+  claim every group in 0..index.slots.groups() {
+    every lane in 0..group_size {
+      (byte, entry) = (index.slots.tags[group][lane], index.slots.entries[group][lane])
+      if byte < deleted {
+        byte == tag_of(entry.hash) and index.has(entry.hash, entry.position)
+      }
+    }
+  } by {
+    slot_is_counted(index.slots, Slot { group, lane })
   }
 }
 

@@ -2,11 +2,14 @@
 // users can't import it.
 
 import ./hashindex { HashIndex, count_covers_every_entry }
+import ./src/group { tag_of }
 
 // A key brings its own hash, so the proofs cover every hash function, however poor.
 pub data Key { name: Int, hash: u64 }
 
-// A list and its index, kept together in the way that the README asks.
+// A list and its index, kept together in the way that the README asks. Its closures panic if
+// they're given a position that has no record, or asked to compare a record with another tag. So
+// each `never panics` also proves that the index does neither.
 pub type IndexedList { keys: List<Key>, index: HashIndex<Int> }
   // Each record has one entry, and there are no others.
   claim every hash: u64 {
@@ -32,7 +35,8 @@ pub fn IndexedList.find(self, key: Key) -> Int? {
   claim never panics
   claim terminates
 
-  @index.find(key.hash, at => @keys.get(at) == key)
+  proof count_covers_every_entry(@index)
+  @index.find(key.hash, at => is_same_key(@keys[at], key))
 }
 
 pub fn IndexedList.add(edit self, key: Key) {
@@ -44,8 +48,8 @@ pub fn IndexedList.add(edit self, key: Key) {
   lookup = @index.find_or_reserve(
     key.hash,
     @keys.size,
-    at => @keys.get(at) == key,
-    at => hash_at(@keys, at),
+    at => is_same_key(@keys[at], key),
+    at => @keys[at].hash,
   )
   if lookup is :reserved { @keys.push(key) }
 }
@@ -58,7 +62,8 @@ pub fn IndexedList.swap_remove(edit self, key: Key) {
   claim never panics
   claim terminates
 
-  gap = @index.remove(key.hash, at => @keys.get(at) == key) else return
+  proof count_covers_every_entry(@index)
+  gap = @index.remove(key.hash, at => is_same_key(@keys[at], key)) else return
   _ = @keys.swap_remove(gap)
   if gap < @keys.size { @index.move(@keys[gap].hash, @keys.size, gap) }
 }
@@ -70,8 +75,13 @@ pub fn IndexedList.remove_at(edit self, gap: Size) {
   claim never panics
   claim terminates
 
+  proof count_covers_every_entry(@index)
+  @index.remap(at => {
+    _ = @keys[at]
+    if at == gap { none } else if at > gap { at - 1 } else { at }
+  })
+
   _ = @keys.remove(gap)
-  @index.remap(at => if at == gap { none } else if at > gap { at - 1 } else { at })
 }
 
 pub fn IndexedList.swap(edit self, first: Size, second: Size) {
@@ -92,7 +102,7 @@ pub fn IndexedList.clean_up(edit self) {
   claim terminates
 
   proof count_covers_every_entry(@index)
-  @index.clean_up(at => hash_at(@keys, at))
+  @index.clean_up(at => @keys[at].hash)
 }
 
 // This also has the claim on `each` proved for Int positions.
@@ -100,10 +110,15 @@ pub fn IndexedList.walk(self) {
   claim never panics
   claim terminates
 
-  @index.each(_ => {})
+  proof count_covers_every_entry(@index)
+  @index.each(at => { _ = @keys[at] })
 }
 
-fn hash_at(keys: [Key], at: Int) -> u64 { keys.get(at)?.hash else 0 }
+fn is_same_key(stored: Key, wanted: Key) -> Bool {
+  require tag_of(stored.hash) == tag_of(wanted.hash)
+
+  stored == wanted
+}
 
 // What a caller's functions say about a position. None of it has to be true.
 pub data Answers { is_match: Bool?, hash: u64, new_position: u32? }

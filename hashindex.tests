@@ -1,3 +1,4 @@
+import sim
 import splitmix
 import xxh
 
@@ -132,6 +133,20 @@ test "a steady turnover at capacity cleans the table now and then, and never gro
   expect hashes < cleanings * 207 / 20
   expect cleanings > 0
   for key in 0..5000 { expect holds(index, :good, key) == (key >= 5000 - 208) }
+}
+
+test "cleaning allocates nothing" {
+  hashing = each(Hashing.good, Hashing.same_tag)
+  var index = filled(hashing, 208), cleanings = 0
+  allocated = sim.bytes_allocated(() => {
+    for key in 208..2000 {
+      _ = drop(edit index, hashing, key - 208)
+      cleanings += Int(207 + index.deletion_markers() == 224)
+      add(edit index, hashing, key)
+    }
+  })
+
+  expect allocated == 0 and cleanings > 0
 }
 
 test "markers can be cleared on request" {

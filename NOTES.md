@@ -22,7 +22,7 @@
 - A removal leaves a deletion marker only if its group has no empty slot, and a new entry can take a marker's slot.
 - Growing and cleaning forget which groups the removed entries had passed, so those no longer lengthen a search.
 - If `hash_of` returns the wrong hash for a record, its entry is indexed under that hash from then on.
-- A `move` or a `swap` that fails changes nothing.
+- A `move` or a `swap` that fails changes nothing. One that's given a wrong hash with the right tag may succeed, and then repairs that position's entry under its true hash.
 - If `insert_new` is given one key twice, both entries are kept, and `find` and `remove` may pick either.
 - Growing hashes a record at most once, in the order of their positions. Cleaning may hash one more than once, in any order.
 - Copying entries to another index in the order that `each` or `remap` visits them doesn't make them pile up there.

@@ -162,10 +162,7 @@ pub inline fn HashIndex.remove<Position: Number, E>(
 pub inline fn HashIndex.move(edit self, hash: u64, from: Position, to: Position) fails NotIndexed {
   claim @size() == (old self).size() and @capacity() == (old self).capacity()
   claim if fails { not (old self).has(hash, from) and identical(self, old self) }
-  claim if succeeds {
-    any its_hash: u64 { (old self).has(its_hash, from) }
-  }
-
+  claim if succeeds { (old self).has_under_tag(hash, from) }
   claim if (old self).has_only(hash, from) {
     every other: u64 {
       every at: Position {
@@ -190,6 +187,10 @@ pub fn HashIndex.swap(
   claim @size() == (old self).size() and @capacity() == (old self).capacity()
   claim if fails { identical(self, old self) }
   claim if (old self).has(first_hash, first) and (old self).has(second_hash, second) { succeeds }
+  claim if succeeds {
+    (old self).has_under_tag(first_hash, first) and (old self).has_under_tag(second_hash, second)
+  }
+
   claim if (old self).has_only(first_hash, first) and (old self).has_only(second_hash, second) {
     every hash: u64 {
       every at: Position {
@@ -323,6 +324,7 @@ inline fn HashIndex.slot_of(self, hash: u64, position: Position) -> Slot fails N
     @slots.is_live(result)
       and @slots.position(result) == position
       and @has(@slots.entry(result).hash, position)
+      and tag_of(@slots.entry(result).hash) == tag_of(hash)
   } else {
     not @has(hash, position)
   }
@@ -339,6 +341,13 @@ pub spec fn HashIndex.count(self, hash: u64, position: Position) -> Int {
 
 pub spec fn HashIndex.has(self, hash: u64, position: Position) -> Bool {
   @count(hash, position) > 0
+}
+
+// The position is indexed under some hash that has this one's tag.
+pub spec fn HashIndex.has_under_tag(self, hash: u64, position: Position) -> Bool {
+  any its_hash: u64 {
+    @has(its_hash, position) and tag_of(its_hash) == tag_of(hash)
+  }
 }
 
 // The position is indexed under this hash, and under no other.
@@ -379,9 +388,7 @@ pub spec fn HashIndex.is_answer<Position: Number, E>(
   matches: fn(Position) -> Bool fails E,
 ) -> Bool {
   match answer {
-    some(position) => matches(position) returns true and any its_hash: u64 {
-      @has(its_hash, position) and tag_of(its_hash) == tag_of(hash)
-    }
+    some(position) => matches(position) returns true and @has_under_tag(hash, position)
     none => every position: Position {
       if @has(hash, position) { matches(position) returns false }
     }

@@ -229,6 +229,7 @@ test "a repair of a record that isn't indexed fails, and changes nothing" {
   expect index.move(0, 1, 6) fails NotIndexed {}
   expect index.swap(0, 0, 5, 5) fails NotIndexed {}
   expect index.swap(5, 5, 0, 0) fails NotIndexed {}
+  expect index.swap(5, 5, 5, 5) fails NotIndexed {}
   expect holds(index, :identity, 0) and holds(index, :identity, 1)
 }
 

@@ -34,6 +34,7 @@ NotIndexed is Shown {
 // Returns an empty index that can hold at least `capacity` entries before it grows.
 pub fn HashIndex.new(capacity: Size = 0) -> HashIndex<Position> {
   claim result.size() == 0 and result.deletion_markers() == 0 and result.capacity() >= capacity
+  claim result.capacity() == 13 or result.capacity() < 2 * capacity
   claim every hash: u64 {
     every position: Position { result.count(hash, position) == 0 }
   }

@@ -115,6 +115,36 @@ test "cleaning and doubling forget the markers and overflows of entries that hav
   expect slots.markers == 0 and slots.overflows.all(overflow => overflow == no_overflow)
 }
 
+// The overflows that the table's entries need, where they are now.
+fn needed_overflows(slots: Slots<Int>, hashes: [u64]) -> List<Overflow> {
+  var needed = List.filled(slots.groups(), no_overflow)
+  for group, tags in slots.tags {
+    for lane in live_lanes(tags) {
+      var probe = Probe(hashes[slots.position(Slot { group, lane })], slots.groups())
+      while probe.group != group {
+        needed[probe.group].add(tags[lane])
+        probe.advance(slots.groups())
+      }
+    }
+  }
+
+  needed
+}
+
+test "cleaning leaves no overflow unless an entry that remains had passed that group" (seed: u64) {
+  var rng = random.new(seed), slots = Slots<Int>.new(16)
+  hash_count = 1 + rng.below(60)
+  hashes = List.filled_by(16 * 14, _ => seed +% u64(rng.below(hash_count)))
+  for position, hash in hashes { slots.add(hash, position) }
+  slots.remap(at => if rng.below(4) == 0 { none } else { at })
+
+  needed = needed_overflows(slots, hashes)
+  slots.clean(at => hashes[at])
+  for group, overflow in slots.overflows {
+    for tag in u8(0)..16 { expect needed[group].has(tag) or not overflow.has(tag) }
+  }
+}
+
 test "a search stops at the first group that its tag never passed" {
   // These all have the tag 0, and are too few to fill any group.
   var slots = Slots<Int>.new(8)

@@ -14,7 +14,6 @@ inline fn Slots.group_for(self, step: Size) -> Size {
     (group == result) == (step_for(group, @groups()) == step)
   } by {
     scattering_undoes_itself(group, @groups())
-    scattering_undoes_itself(step, @groups())
   }
 
   upcoming = scattered(step + lookahead, @groups())

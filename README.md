@@ -81,6 +81,7 @@ Proved of each call, in [hashindex.stet](hashindex.stet) and src/:
 - A record is compared only when its tag is the hash's, and never beyond the first group whose overflow bits say that the tag hasn't passed it.
 - Find-or-reserve adds an entry only if none under that hash matches, even by its shortcut. Otherwise it changes nothing.
 - A new index is the smallest that has the capacity you asked for. Adding an entry grows the table exactly when the live entries are at capacity. If markers fill it, it's cleaned at the same size.
+- `clean_up` allocates nothing, apart from what `hash_of` does.
 - Growing and cleaning leave no marker. They keep every entry, if `hash_of` returns the hashes that the entries were added under.
 - `move` and `swap` change just the entries that you name, if each position is indexed only under the hash that you give. They fail for a position that has no entry.
 - `remap` gives every entry its new position or removes it, and `each` comes to every entry once.
@@ -90,7 +91,6 @@ Proved of calls together, in [proved.stet](proved.stet):
 - For a list that's kept with an index of Int positions, through any additions, removals, swaps and cleanings, a lookup gives the same answer as a search of the whole list, and no key is stored twice.
 - That index only gives your functions positions that have a record, and only has `matches` compare one with the hash's tag.
 - No call on that index panics or hangs. Nor does one on any index of u32 positions, even if your functions give wrong answers. That supposes that they return, and that memory doesn't run out.
-- On an index of u32 positions, no call takes any memory unless it's asked to add an entry at capacity. So cleaning is done in place. What your functions allocate isn't counted.
 
 Where the proofs stop:
 - They're checked for u32 and Int positions, and for the functions that this project passes in. Those include ones that read their answers from an arbitrary list. What's proved about a function's answers holds only if it edits nothing and uses no port.
@@ -99,7 +99,7 @@ Where the proofs stop:
 
 Only tested:
 - How many records growing and cleaning hash, and in what order, and that `remap` asks about each position once.
-- That the table doesn't clean itself before markers fill it.
+- That the table doesn't clean itself before markers fill it, and that the call which then cleans it allocates nothing.
 - That hashes spread evenly, so that few records are compared, even when you copy entries to another index in the order of `each` or `remap`.
 - That cleaning forgets which groups the removed entries had passed, which keeps searches short. That's proved for growing, but for cleaning only when every entry is at home.
 

@@ -264,6 +264,7 @@ pub fn HashIndex.remap(edit self, new_position: fn(Position) -> Position?) {
 // Clears the deletion markers now, in place. Adding an entry does that when they fill the table, so
 // only call this to choose when the pause comes.
 pub fn HashIndex.clean_up(edit self, hash_of: fn(Position) -> u64) {
+  claim never allocates
   claim @deletion_markers() == 0
   claim @size() == (old self).size() and @capacity() == (old self).capacity()
   claim if (old self).agrees_with(hash_of) { @has_same_entries(old self) }

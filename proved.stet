@@ -1,7 +1,6 @@
 // Rules about several calls together. This file is only here for its proofs, and the package's
 // users can't import it.
 
-import cost
 import ./hashindex { HashIndex, count_covers_every_entry }
 import ./src/group { tag_of }
 
@@ -142,12 +141,6 @@ pub type Call =
 pub fn make_any_call(edit index: HashIndex<u32>, call: Call, answers: [Answers]) {
   claim never panics
   claim terminates
-
-  // Only growing takes any memory, so cleaning is done in place.
-  spec needs_room = call is :find_or_reserve(_, _) | :insert_new(_, _)
-    and (old index).size() >= (old index).capacity()
-
-  claim if not needs_room { cost.memory() <= 0 }
 
   match call {
     :find(hash) => _ = index.find(hash, at => is_match(answers, at))

@@ -1,0 +1,151 @@
+// Tries a `hash_of` that fails, as one does when it can't read a record from a disk.
+import hashindex { HashIndex }
+import xxh { xxh64 }
+
+// Reads are numbered from 0, in each call.
+data BadRead { number: Int }
+
+// Counts a call's reads, and fails one of them.
+type Disk { bad_read: Int?, reads: Int = 0 }
+
+fn Disk.read(edit self, hash: u64) -> u64 fails BadRead {
+  number = @reads
+  @reads += 1
+  if number == @bad_read { fail BadRead { number } }
+  hash
+}
+
+fn add_name(edit index: HashIndex<u32>, names: [Text], position: Int, bad_read: Int?) -> Bool {
+  var disk = Disk { bad_read }
+  lookup = index.find_or_reserve(
+    xxh64(names[position]),
+    u32(position),
+    at => names[at] == names[position],
+    at => disk.read(xxh64(names[at])),
+  )
+
+  lookup is :reserved
+}
+
+// The names before `count` are found at their positions, and the rest aren't found.
+fn check_names(index: HashIndex<u32>, names: [Text], count: Int) {
+  for position, name in names {
+    found = index.find(xxh64(name), at => names[at] == name)
+    expect found == if position < count { u32(position) } else { none }
+  }
+}
+
+test "an add whose first read fails as the table grows loses no name, and can be made again" {
+  names = List.filled_by(106_497, number => "name{number}")
+  var index = HashIndex<u32>.new(100_000)
+  for position in 0..106_496 { expect add_name(edit index, names, position, none) }
+
+  expect add_name(edit index, names, 106_496, 0) fails BadRead { number: 0 }
+  expect index.size() == 106_496 and index.capacity() == 106_496
+  check_names(index, names, 106_496)
+
+  expect add_name(edit index, names, 106_496, none)
+  expect index.size() == 106_497 and index.capacity() == 212_992
+  check_names(index, names, 106_497)
+}
+
+// In the next tests a record's key is its position.
+fn hash(key: Int) -> u64 {
+  if key < 200 { 7 } else { 9 }
+}
+
+// Positions 0 to 103, at capacity, less the first few.
+fn full_index(removed: Int = 0) -> HashIndex<Int> {
+  var index = HashIndex<Int>.new(104)
+  for key in 0..104 { index.insert_new(7, key, hash) }
+  for key in 0..removed { expect index.remove(7, at => at == key) == key }
+  index
+}
+
+fn counts(index: HashIndex<Int>) -> (Int, Int, Int) {
+  (index.size(), index.capacity(), index.deletion_markers())
+}
+
+fn finds_just(index: HashIndex<Int>, first: Int, last: Int) -> Bool {
+  every key in 0..200 {
+    (index.find(7, at => at == key) == key) == (first <= key <= last)
+  }
+}
+
+fn visited(index: HashIndex<Int>) -> List<Int> {
+  var positions = List<Int>()
+  index.each(at => positions.push(at))
+  positions
+}
+
+test "growing can fail at any read, and then reads no more and changes nothing" {
+  var index = full_index()
+  for number in 0..56 {
+    var disk = Disk { bad_read: number }
+    expect index.insert_new(7, 104, _ => disk.read(7)) fails BadRead { number }
+    expect disk.reads == number + 1
+    expect counts(index) == (104, 104, 0) and finds_just(index, 0, 103)
+  }
+
+  var disk = Disk { bad_read: none }
+  index.insert_new(7, 104, _ => disk.read(7))
+  expect disk.reads == 56
+  expect counts(index) == (105, 208, 0) and finds_just(index, 0, 104)
+}
+
+test "clean_up can fail at any read, and then reads no more and changes nothing" {
+  var index = full_index(removed: 20)
+  for number in 0..56 {
+    var disk = Disk { bad_read: number }
+    expect index.clean_up(_ => disk.read(7)) fails BadRead { number }
+    expect disk.reads == number + 1
+    expect counts(index) == (84, 104, 20) and finds_just(index, 20, 103)
+  }
+
+  var disk = Disk { bad_read: none }
+  index.clean_up(_ => disk.read(7))
+  expect disk.reads == 56
+  expect counts(index) == (84, 104, 0) and finds_just(index, 20, 103)
+}
+
+data NoHash {}
+data NoMatch {}
+
+test "an add that sets off a cleaning fails with it, and changes nothing" {
+  var index = full_index(removed: 20)
+  for key in 200..208 { index.insert_new(9, key, hash) }
+  expect counts(index) == (92, 104, 20)
+
+  before = visited(index)
+  expect index.find_or_reserve(9, 208, at => at == 208, _ => fail NoHash {}) fails NoHash {}
+  expect counts(index) == (92, 104, 20) and visited(index) == before
+
+  var disk = Disk { bad_read: none }
+  expect index.find_or_reserve(9, 208, at => at == 208, at => disk.read(hash(at))) == :reserved
+  expect counts(index) == (93, 104, 0)
+}
+
+test "a call that needs no hash succeeds, though every read would fail" {
+  var full = full_index(), small = HashIndex<Int>.new()
+  expect full.find_or_reserve(7, 104, at => at == 5, _ => fail NoHash {}) == :found(5)
+  expect full.clean_up(_ => fail NoHash {}) succeeds
+  for key in 0..13 {
+    expect small.insert_new(7, key, _ => fail NoHash {}) succeeds
+  }
+
+  expect small.size() == 13
+}
+
+test "matches and hash_of each fail with their own error, and matches is asked first" {
+  var index = full_index(), disk = Disk { bad_read: 0 }
+  expect index.find_or_reserve(7, 104, _ => fail NoMatch {}, _ => disk.read(7)) fails NoMatch {}
+  expect disk.reads == 0
+
+  expect index.find_or_reserve(
+    7,
+    104,
+    at => if at < 104 { false } else { fail NoMatch {} },
+    _ => disk.read(7),
+  ) fails BadRead { number: 0 }
+  expect counts(index) == (104, 104, 0) and finds_just(index, 0, 103)
+}

@@ -6,6 +6,8 @@
 // - `matches`: says whether the record at a position has that key.
 // - `hash_of`: returns the hash that the record at a position was indexed under.
 //
+// If `matches` or `hash_of` fails, so does the call, with the same error, and it changes nothing.
+//
 // Give each position at most one entry.
 
 pub module
@@ -78,7 +80,7 @@ pub inline fn HashIndex.find_or_reserve<Position: Number, E>(
   hash: u64,
   new_position: Position,
   matches: fn(Position) -> Bool fails E,
-  hash_of: fn(Position) -> u64,
+  hash_of: fn(Position) -> u64 fails E,
 ) -> Lookup<Position> fails E {
   // Only a new entry makes it grow, and only if the live ones are at capacity.
   spec room = (old self).capacity()
@@ -110,24 +112,24 @@ pub inline fn HashIndex.find_or_reserve<Position: Number, E>(
 
 // Adds an entry for a key that you know is new, without comparing any record. `hash_of` isn't asked
 // about the new position, so you can store its record afterward.
-pub inline fn HashIndex.insert_new(
+pub inline fn HashIndex.insert_new<Position: Number, E>(
   edit self,
   hash: u64,
   position: Position,
-  hash_of: fn(Position) -> u64,
-) {
+  hash_of: fn(Position) -> u64 fails E,
+) fails E {
   // Only live entries make it grow.
   spec room = (old self).capacity()
 
-  claim @capacity() == if (old self).size() < room { room } else { 2 * room }
+  claim @capacity() == if succeeds and (old self).size() >= room { 2 * room } else { room }
 
   // If it's markers that fill the table, they're all cleared.
-  claim if 13 * ((old self).size() + (old self).deletion_markers()) >= 14 * room {
+  claim if succeeds and 13 * ((old self).size() + (old self).deletion_markers()) >= 14 * room {
     @deletion_markers() == 0
   }
 
-  claim @size() == (old self).size() + 1
-  claim if (old self).agrees_with(hash_of) { @has_one_more(old self, hash, position) }
+  claim if succeeds { @size() == (old self).size() + 1 } else { identical(self, old self) }
+  claim if succeeds and (old self).agrees_with(hash_of) { @has_one_more(old self, hash, position) }
 
   if @upkeep() is some(upkeep) { @make_room(upkeep, hash_of) }
 
@@ -263,9 +265,10 @@ pub fn HashIndex.remap(edit self, new_position: fn(Position) -> Position?) {
 
 // Clears the deletion markers now, in place. Adding an entry does that when they fill the table, so
 // only call this to choose when the pause comes.
-pub fn HashIndex.clean_up(edit self, hash_of: fn(Position) -> u64) {
+pub fn HashIndex.clean_up<Position: Number, E>(edit self, hash_of: fn(Position) -> u64 fails E)
+    fails E {
   claim never allocates
-  claim @deletion_markers() == 0
+  claim if succeeds { @deletion_markers() == 0 } else { identical(self, old self) }
   claim @size() == (old self).size() and @capacity() == (old self).capacity()
   claim if (old self).agrees_with(hash_of) { @has_same_entries(old self) }
 
@@ -288,9 +291,17 @@ inline fn HashIndex.upkeep(self) -> Upkeep? {
 }
 
 // This is rare, so it isn't marked inline.
-fn HashIndex.make_room(edit self, upkeep: Upkeep, hash_of: fn(Position) -> u64) {
-  claim @slots.groups() == (old self).slots.groups() * if upkeep is :grow { 2 } else { 1 }
-  claim @slots.live == old @slots.live and @slots.markers == 0
+fn HashIndex.make_room<Position: Number, E>(
+  edit self,
+  upkeep: Upkeep,
+  hash_of: fn(Position) -> u64 fails E,
+) fails E {
+  claim if succeeds {
+    @slots.groups() == (old self).slots.groups() * if upkeep is :grow { 2 } else { 1 }
+  }
+
+  claim if succeeds { @slots.live == old @slots.live and @slots.markers == 0 }
+  claim if fails { identical(self, old self) }
   claim if (old self).agrees_with(hash_of) { @has_same_entries(old self) }
 
   match upkeep {
@@ -357,8 +368,11 @@ pub spec fn HashIndex.has_only(self, hash: u64, position: Position) -> Bool {
   @has(hash, position) and every other: u64 { other == hash or not @has(other, position) }
 }
 
-// `hash_of` gives every entry the hash that it was added under.
-pub spec fn HashIndex.agrees_with(self, hash_of: fn(Position) -> u64) -> Bool {
+// For every entry, `hash_of` either fails or gives the hash that it was added under.
+pub spec fn HashIndex.agrees_with<Position: Number, E>(
+  self,
+  hash_of: fn(Position) -> u64 fails E,
+) -> Bool {
   @slots.agrees_with(hash_of)
 }
 

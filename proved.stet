@@ -54,6 +54,23 @@ pub fn IndexedList.add(edit self, key: Key) {
   if lookup is :reserved { @keys.push(key) }
 }
 
+// Adds a key while only some records can be read. The list's claims hold however this ends, so no
+// number of failures loses a record.
+pub fn IndexedList.add_from_disk(edit self, key: Key, readable: [Bool]) {
+  claim @keys == if fails or (old @keys).has(key) { old @keys } else { old @keys + [key] }
+  claim never panics
+  claim terminates
+
+  proof count_covers_every_entry(@index)
+  lookup = @index.find_or_reserve(
+    key.hash,
+    @keys.size,
+    at => is_same_key(read_key(@keys, at, readable), key),
+    at => read_key(@keys, at, readable).hash,
+  )
+  if lookup is :reserved { @keys.push(key) }
+}
+
 // The last record fills the gap.
 pub fn IndexedList.swap_remove(edit self, key: Key) {
   claim succeeds
@@ -105,6 +122,15 @@ pub fn IndexedList.clean_up(edit self) {
   @index.clean_up(at => @keys[at].hash)
 }
 
+pub fn IndexedList.clean_up_from_disk(edit self, readable: [Bool]) {
+  claim @keys == old @keys and (fails or @index.deletion_markers() == 0)
+  claim never panics
+  claim terminates
+
+  proof count_covers_every_entry(@index)
+  @index.clean_up(at => read_key(@keys, at, readable).hash)
+}
+
 // This also has the claim on `each` proved for Int positions.
 pub fn IndexedList.walk(self) {
   claim never panics
@@ -114,6 +140,11 @@ pub fn IndexedList.walk(self) {
   @index.each(at => { _ = @keys[at] })
 }
 
+fn read_key(keys: [Key], at: Int, readable: [Bool]) -> Key {
+  key = keys[at]
+  if readable.get(at) == true { key } else { fail Unreadable {} }
+}
+
 fn is_same_key(stored: Key, wanted: Key) -> Bool {
   require tag_of(stored.hash) == tag_of(wanted.hash)
 
@@ -121,7 +152,7 @@ fn is_same_key(stored: Key, wanted: Key) -> Bool {
 }
 
 // What a caller's functions say about a position. None of it has to be true.
-pub data Answers { is_match: Bool?, hash: u64, new_position: u32? }
+pub data Answers { is_match: Bool?, hash: u64?, new_position: u32? }
 
 pub data Unreadable {}
 
@@ -136,9 +167,10 @@ pub type Call =
   | clean_up
   | each
 
-// Even a caller who breaks the README's rules can't make a call panic or hang. This also has each
-// call's own claims proved for u32 positions, whatever its functions return.
+// Even a caller who breaks the README's rules can't make a call panic, hang or fail halfway. This
+// also has each call's own claims proved for u32 positions, whatever its functions return.
 pub fn make_any_call(edit index: HashIndex<u32>, call: Call, answers: [Answers]) {
+  claim if fails { identical(index, old index) }
   claim never panics
   claim terminates
 
@@ -165,4 +197,4 @@ fn is_match(answers: [Answers], at: u32) -> Bool {
   answers.get(at)?.is_match else fail Unreadable {}
 }
 
-fn hash_for(answers: [Answers], at: u32) -> u64 { answers.get(at)?.hash else 0 }
+fn hash_for(answers: [Answers], at: u32) -> u64 { answers.get(at)?.hash else fail Unreadable {} }

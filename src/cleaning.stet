@@ -4,15 +4,15 @@ part of slots
 
 // Gets rid of every deletion marker, and of the overflows of entries that have gone. Entries that
 // are at home stay there, and the others are placed again, no further from home than they were.
-pub fn Slots.clean(edit self, hash_of: fn(Position) -> u64) {
+pub fn Slots.clean<Position: Number, E>(edit self, hash_of: fn(Position) -> u64 fails E) fails E {
   claim never allocates
   claim @groups() == (old self).groups() and @live == old @live
-  claim @markers == 0
+  claim if succeeds { @markers == 0 } else { identical(self, old self) }
   claim if (old self).is_sound() { @is_sound() }
   claim if (old self).is_sound() and (old self).agrees_with(hash_of) { @has_same_entries(old self) }
 
   // No overflow is carried over, so there's none unless an entry had to be placed again.
-  claim Slots.place_again called or @has_no_overflows()
+  claim if succeeds { Slots.place_again called or @has_no_overflows() }
 
   @clear_markers()
   @overflows.fill(no_overflow)
@@ -69,15 +69,19 @@ inline fn unmark(edit tags: Group) {
 }
 
 // Takes an entry out, and puts it in the first free slot on its path.
-inline fn Slots.place_again(edit self, slot: Slot, hash_of: fn(Position) -> u64) {
+inline fn Slots.place_again<Position: Number, E>(
+  edit self,
+  slot: Slot,
+  hash_of: fn(Position) -> u64 fails E,
+) fails E {
   spec was_labeled =
     (old self).byte(slot) < deleted and (old self).is_labeled(slot.group, slot.lane)
   spec moved = (old self).entry(slot)
 
   require slot.group < @groups()
   claim @groups() == (old self).groups() and @live == old @live and @markers == old @markers
-  claim if was_labeled { @has_placed_again(old self, slot) }
-  claim if was_labeled and hash_of(moved.position) == moved.hash { @has_same_entries(old self) }
+  claim if succeeds and was_labeled { @has_placed_again(old self, slot) }
+  claim if succeeds and was_labeled and moved.agrees_with(hash_of) { @has_same_entries(old self) }
 
   (tag, entry) = (@tags[slot.group][slot.lane], @entries[slot.group][slot.lane])
   @tags[slot.group][slot.lane] = empty

@@ -12,15 +12,20 @@ data Leftovers<Position: Number> { strays: List<Stray<Position>>, to_hash: List<
 
 // Doubles the table where it is. Most entries are at home, and go to the same lane of one of its
 // halves. The others are placed again afterward.
-pub fn Slots.double(edit self, hash_of: fn(Position) -> u64) {
-  claim @groups() == 2 * (old self).groups() and @live == old @live and @markers == 0
-  claim if (old self).is_sound() { @is_sound() and @only_full_groups_overflow() }
+pub fn Slots.double<Position: Number, E>(edit self, hash_of: fn(Position) -> u64 fails E) fails E {
+  claim if succeeds {
+    @groups() == 2 * (old self).groups() and @live == old @live and @markers == 0
+  } else {
+    identical(self, old self)
+  }
+
+  claim if succeeds and (old self).is_sound() { @is_sound() and @only_full_groups_overflow() }
   claim if (old self).is_sound() and (old self).agrees_with(hash_of) { @has_same_entries(old self) }
 
   var leftovers = @split_all()
   @place_strays(leftovers.strays)
   prove if (old self).agrees_with(hash_of) {
-    every entry in leftovers.to_hash { hash_of(entry.position) == entry.hash }
+    every entry in leftovers.to_hash { entry.agrees_with(hash_of) }
   } by {
     prove every entry in leftovers.to_hash { (old self).count(:copy_of(entry)) > 0 }
   }
@@ -212,16 +217,16 @@ fn Slots.place_strays(edit self, strays: [Stray<Position>]) {
   }
 }
 
-inline fn Slots.place_hashed(
+inline fn Slots.place_hashed<Position: Number, E>(
   edit self,
   edit entries: [Entry<Position>],
-  hash_of: fn(Position) -> u64,
-) {
-  spec is_agreed = every entry in old entries { hash_of(entry.position) == entry.hash }
+  hash_of: fn(Position) -> u64 fails E,
+) fails E {
+  spec is_agreed = every entry in old entries { entry.agrees_with(hash_of) }
 
   claim @groups() == (old self).groups() and @live == old @live and @markers == old @markers
-  claim @has_taken_in(old self, entries.size)
-  claim if is_agreed {
+  claim if succeeds { @has_taken_in(old self, entries.size) }
+  claim if succeeds and is_agreed {
     every entry: Entry<Position> {
       @count(:copy_of(entry)) == (old self).count(:copy_of(entry)) + (old entries).count_of(entry)
     }

@@ -155,10 +155,17 @@ spec fn count_from<Position: Number>(
 // How many slots are of this kind.
 pub spec fn Slots.count(self, kind: Kind<Position>) -> Int { count_from(@tags, @entries, 0, kind) }
 
-// `hash_of` gives every entry the hash that it was added under.
-pub spec fn Slots.agrees_with(self, hash_of: fn(Position) -> u64) -> Bool {
+// `hash_of` either fails or gives the hash that this entry was added under.
+spec fn Entry.agrees_with<Position: Number, E>(self, hash_of: fn(Position) -> u64 fails E) -> Bool {
+  if hash_of(@position) returns hash { hash == @hash }
+}
+
+pub spec fn Slots.agrees_with<Position: Number, E>(
+  self,
+  hash_of: fn(Position) -> u64 fails E,
+) -> Bool {
   every entry: Entry<Position> {
-    if @count(:copy_of(entry)) > 0 { hash_of(entry.position) == entry.hash }
+    if @count(:copy_of(entry)) > 0 { entry.agrees_with(hash_of) }
   }
 }
 

@@ -1,5 +1,6 @@
 // Tries a `hash_of` that fails, as one does when it can't read a record from a disk.
 import hashindex { HashIndex }
+import random
 import xxh { xxh64 }
 
 // Reads are numbered from 0, in each call.
@@ -148,4 +149,73 @@ test "matches and hash_of each fail with their own error, and matches is asked f
     _ => disk.read(7),
   ) fails BadRead { number: 0 }
   expect counts(index) == (104, 104, 0) and finds_just(index, 0, 103)
+}
+
+type Call = find_or_reserve(Int) | insert_new(Int) | remove(Int) | clean_up
+
+fn Call.make(self, edit index: HashIndex<Int>, hashes: [u64], edit disk: Disk) {
+  match self {
+    :find_or_reserve(key) =>
+      _ = index.find_or_reserve(hashes[key], key, at => at == key, at => disk.read(hashes[at]))
+    :insert_new(key) => index.insert_new(hashes[key], key, at => disk.read(hashes[at]))
+    :remove(key) => _ = index.remove(hashes[key], at => disk.read(u64(at)) == u64(key))
+    :clean_up => index.clean_up(at => disk.read(hashes[at]))
+  }
+}
+
+// The records that a lookup of each hash compares, in order, if none of them matches.
+fn compared(index: HashIndex<Int>, hashes: [u64]) -> List<List<Int>> {
+  hashes.map(wanted => {
+    var positions = List<Int>()
+    _ = index.find(wanted, at => {
+      positions.push(at)
+      false
+    })
+
+    positions
+  })
+}
+
+// Makes the call until it succeeds, failing each of its reads in turn.
+fn Call.retry(self, edit index: HashIndex<Int>, hashes: [u64], different_hashes: [u64]) {
+  before = (counts(index), visited(index), compared(index, different_hashes))
+  var disk = Disk { bad_read: 0 }
+  loop {
+    {
+      @make(edit index, hashes, edit disk)
+      return
+    } catch BadRead { number } {
+      expect number == disk.bad_read and disk.reads == number + 1
+      expect (counts(index), visited(index), compared(index, different_hashes)) == before
+      disk = Disk { bad_read: number + 1 }
+    }
+  }
+}
+
+// With so few hashes, many entries are far from home and have to be hashed.
+type HashCount = Int where 1 <= it <= 12
+
+test "no read that fails changes anything, whatever calls came before" (
+  hash_count: HashCount,
+  seed: u64,
+) {
+  var rng = random.new(seed), index = HashIndex<Int>.new(), keys = List<Int>()
+  different_hashes = List.filled_by(hash_count, at => seed +% u64(at))
+  hashes = List.filled_by(200, _ => different_hashes[rng.below(hash_count)])
+  for key in 0..hashes.size {
+    call: Call = if rng.below(2) == 0 { :find_or_reserve(key) } else { :insert_new(key) }
+    call.retry(edit index, hashes, different_hashes)
+    keys.push(key)
+
+    if keys.size == 104 and key < 190 or rng.below(8) == 0 {
+      Call.remove(keys.swap_remove(rng.below(keys.size)))
+        .retry(edit index, hashes, different_hashes)
+    }
+
+    if rng.below(60) == 0 { Call.clean_up.retry(edit index, hashes, different_hashes) }
+  }
+
+  for key, its_hash in hashes {
+    expect (index.find(its_hash, at => at == key) == key) == keys.has(key)
+  }
 }

@@ -2,7 +2,7 @@
 
 part of slots
 
-// An entry that has been taken out, to be placed again.
+// An entry that has to be placed again.
 data Stray<Position: Number> { home: Size, turns: Turns, tag: u8, entry: Entry<Position> }
 
 inline fn Stray.start(self) -> Probe { Probe { group: @home, stride: 0, turns: @turns } }
@@ -22,47 +22,88 @@ pub fn Slots.double<Position: Number, E>(edit self, hash_of: fn(Position) -> u64
   claim if succeeds and (old self).is_sound() { @is_sound() and @only_full_groups_overflow() }
   claim if (old self).is_sound() and (old self).agrees_with(hash_of) { @has_same_entries(old self) }
 
-  var leftovers = @split_all()
-  @place_strays(leftovers.strays)
+  // Nothing changes until every record has been read. Reading them in their own order, and not the
+  // table's, saves cache misses.
+  var leftovers = @find_leftovers()
+  leftovers.to_hash.sort_by(entry => entry.position)
+  hashes = read_hashes(leftovers.to_hash, hash_of)
+
+  @split_all()
   prove if (old self).agrees_with(hash_of) {
-    every entry in leftovers.to_hash { entry.agrees_with(hash_of) }
+    every at, entry in leftovers.to_hash { hashes[at] == entry.hash }
   } by {
     prove every entry in leftovers.to_hash { (old self).count(:copy_of(entry)) > 0 }
   }
 
-  @place_hashed(edit leftovers.to_hash, hash_of)
+  @place_strays(leftovers.strays)
+  @place_hashed(leftovers.to_hash, hashes)
 }
 
-fn Slots.split_all(edit self) -> Leftovers<Position> {
-  claim @groups() == 2 * (old self).groups() and @live == old @live and @markers == 0
-  claim result.strays.all(stray => stray.home < @groups())
-  claim @has_no_overflows() and @count(:marker) == 0
-  claim @count(:entry) + result.strays.size + result.to_hash.size == (old self).count(:entry)
-  claim every entry: Entry<Position> {
-    @count(:copy_of(entry)) + result.count(:copy_of(entry)) == (old self).count(:copy_of(entry))
+fn Slots.find_leftovers(self) -> Leftovers<Position> {
+  claim result.strays.all(stray => stray.home < 2 * @groups())
+  claim every kind: Kind<Position> { result.count(kind) == @count_dropped(0, kind) }
+  claim if @is_sound() { are_labeled(result.strays, 2 * @groups()) }
+
+  var leftovers = Leftovers<Position> { strays: [], to_hash: [] }
+  for group in reverse 0..@groups() {
+    invariant every kind: Kind<Position> { leftovers.count(kind) == @count_dropped(group, kind) }
+    invariant if @is_sound() { are_labeled(leftovers.strays, 2 * @groups()) }
+
+    prove if @is_sound() { @is_group_labeled(group, @groups()) }
+    @set_aside(group, edit leftovers)
   }
 
-  claim if (old self).is_sound() { @is_in_order() and are_labeled(result.strays, @groups()) }
+  leftovers
+}
+
+fn read_hashes<Position: Number, E>(
+  entries: [Entry<Position>],
+  hash_of: fn(Position) -> u64 fails E,
+) -> List<u64> fails E {
+  claim if succeeds { result.size == entries.size }
+  claim if succeeds {
+    every at, entry in entries {
+      if entry.agrees_with(hash_of) { result[at] == entry.hash }
+    }
+  }
+
+  var hashes = List.filled(entries.size, u64(0))
+  for at, entry in entries {
+    invariant every done in 0..at {
+      if entries[done].agrees_with(hash_of) { hashes[done] == entries[done].hash }
+    }
+
+    hashes[at] = hash_of(entry.position)
+  }
+
+  hashes
+}
+
+fn Slots.split_all(edit self) {
+  claim @groups() == 2 * (old self).groups() and @live == old @live and @markers == 0
+  claim @has_no_overflows() and @count(:marker) == 0
+  claim every kind: Kind<Position> {
+    kind is :marker or @count(kind) + (old self).count_dropped(0, kind) == (old self).count(kind)
+  }
+
+  claim if (old self).is_sound() { @is_in_order() }
 
   groups = @groups()
-  var leftovers = Leftovers<Position> { strays: [], to_hash: [] }
   @add_groups()
 
   // Going backward, a group's halves only overwrite groups that have been split already.
   for group in reverse 0..groups {
     invariant every left in 0..group { @is_same_group(old self, left) }
     invariant every kind: Kind<Position> {
-      count_from(@tags, @entries, 2 * group, kind) + leftovers.count(kind)
+      count_from(@tags, @entries, 2 * group, kind) + (old self).count_dropped(group, kind)
         == if kind is :marker { 0 } else { count_from(old @tags, old @entries, group, kind) }
     }
 
     invariant if (old self).is_sound() {
-      are_labeled(leftovers.strays, 2 * groups)
-        and every done in 2 * group..2 * groups { @is_at_home(done) }
+      every done in 2 * group..2 * groups { @is_at_home(done) }
     }
 
     prove if (old self).is_sound() { @is_group_labeled(group, groups) }
-    @set_aside(group, groups, edit leftovers)
     @split(group)
   }
 
@@ -75,8 +116,6 @@ fn Slots.split_all(edit self) -> Leftovers<Position> {
   } by {
     only_displaced_need_overflows(self, group)
   }
-
-  leftovers
 }
 
 fn Slots.add_groups(edit self) {
@@ -108,9 +147,11 @@ fn extend_list<T: Plain>(edit items: List<T>, size: Size, filler: T) {
 
 inline fn can_split(clue: Clue) -> Bool { has_turn(clue) & (not is_displaced(clue)) }
 
-// Saves the entries that splitting this group will drop. `groups` is the table's old size.
-inline fn Slots.set_aside(self, group: Size, groups: Size, edit leftovers: Leftovers<Position>) {
-  require groups.is_power_of_two(), group < groups <= @groups()
+// Saves the entries that splitting this group will drop.
+inline fn Slots.set_aside(self, group: Size, edit leftovers: Leftovers<Position>) {
+  spec groups = @groups()
+
+  require group < @groups()
   claim if (old leftovers).strays.all(stray => stray.home < 2 * groups) {
     leftovers.strays.all(stray => stray.home < 2 * groups)
   }
@@ -135,7 +176,7 @@ inline fn Slots.set_aside(self, group: Size, groups: Size, edit leftovers: Lefto
     }
 
     (tag, entry) = (@tags[group][lane], @entries[group][lane])
-    match retrace_doubled(group, @clues[group][lane], groups) {
+    match retrace_doubled(group, @clues[group][lane], @groups()) {
       some(home) => leftovers.strays.push(Stray { home: home.group, turns: home.turns, tag, entry })
       none => leftovers.to_hash.push(entry)
     }
@@ -217,23 +258,18 @@ fn Slots.place_strays(edit self, strays: [Stray<Position>]) {
   }
 }
 
-inline fn Slots.place_hashed<Position: Number, E>(
-  edit self,
-  edit entries: [Entry<Position>],
-  hash_of: fn(Position) -> u64 fails E,
-) fails E {
-  spec is_agreed = every entry in old entries { entry.agrees_with(hash_of) }
+fn Slots.place_hashed(edit self, entries: [Entry<Position>], hashes: [u64]) {
+  spec is_agreed = every at, entry in entries { hashes[at] == entry.hash }
 
+  require hashes.size == entries.size
   claim @groups() == (old self).groups() and @live == old @live and @markers == old @markers
-  claim if succeeds { @has_taken_in(old self, entries.size) }
-  claim if succeeds and is_agreed {
+  claim @has_taken_in(old self, entries.size)
+  claim if is_agreed {
     every entry: Entry<Position> {
-      @count(:copy_of(entry)) == (old self).count(:copy_of(entry)) + (old entries).count_of(entry)
+      @count(:copy_of(entry)) == (old self).count(:copy_of(entry)) + entries.count_of(entry)
     }
   }
 
-  // Reading the records in their own order, and not the table's, saves cache misses.
-  entries.sort_by(entry => entry.position)
   for at, entry in entries {
     invariant @groups() == (old self).groups() and @live == old @live and @markers == old @markers
     invariant @has_taken_in(old self, at)
@@ -243,6 +279,6 @@ inline fn Slots.place_hashed<Position: Number, E>(
       }
     }
 
-    _ = @place_by_hash(hash_of(entry.position), entry.position)
+    _ = @place_by_hash(hashes[at], entry.position)
   }
 }

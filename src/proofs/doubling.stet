@@ -61,6 +61,16 @@ spec fn Slots.count_lanes(self, group: Int, lanes: Lanes, kind: Kind<Position>) 
   )
 }
 
+// How many slots of this kind splitting drops, from this group on.
+spec fn Slots.count_dropped(self, first: Int, kind: Kind<Position>) -> Int {
+  require 0 <= first <= @groups()
+  decreases @groups() - first
+  claim if kind is :marker { result == 0 }
+
+  if first == @groups() { return 0 }
+  @count_lanes(first, @dropped_lanes(first), kind) + @count_dropped(first + 1, kind)
+}
+
 proof fn one_lane_fewer<Position: Number>(slots: Slots<Position>, group: Int, lane: Lane) {
   require 0 <= group < slots.groups()
   claim every more: Lanes {

@@ -264,10 +264,10 @@ pub fn HashIndex.remap(edit self, new_position: fn(Position) -> Position?) {
 }
 
 // Clears the deletion markers now, in place. Adding an entry does that when they fill the table, so
-// only call this to choose when the pause comes.
+// only call this to choose when the pause comes. If `hash_of` can fail, this takes 16 bytes for
+// each record that it hashes, until it returns. Otherwise it allocates nothing.
 pub fn HashIndex.clean_up<Position: Number, E>(edit self, hash_of: fn(Position) -> u64 fails E)
     fails E {
-  claim never allocates
   claim if succeeds { @deletion_markers() == 0 } else { identical(self, old self) }
   claim @size() == (old self).size() and @capacity() == (old self).capacity()
   claim if (old self).agrees_with(hash_of) { @has_same_entries(old self) }

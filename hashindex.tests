@@ -28,6 +28,15 @@ fn holds(index: HashIndex<Int>, hashing: Hashing, key: Int) -> Bool {
   index.find(hashing.of(key), at => at == key) == key
 }
 
+data Unreadable { position: Int }
+
+// Its type says that it can fail, though it doesn't for any record that's indexed.
+fn read_hash(hashing: Hashing, position: Int, edit reads: Int) -> u64 {
+  if position < 0 { fail Unreadable { position } }
+  reads += 1
+  hashing.of(position)
+}
+
 // An index of the keys below `count`.
 fn filled(hashing: Hashing, count: Int) -> HashIndex<Int> {
   var index = HashIndex<Int>.new()
@@ -135,7 +144,7 @@ test "a steady turnover at capacity cleans the table now and then, and never gro
   for key in 0..5000 { expect holds(index, :good, key) == (key >= 5000 - 208) }
 }
 
-test "cleaning allocates nothing" {
+test "cleaning allocates nothing if hash_of can't fail" {
   hashing = each(Hashing.good, Hashing.same_tag)
   var index = filled(hashing, 208), cleanings = 0
   allocated = sim.bytes_allocated(() => {
@@ -147,6 +156,26 @@ test "cleaning allocates nothing" {
   })
 
   expect allocated == 0 and cleanings > 0
+}
+
+test "if hash_of can fail, cleaning takes 16 bytes for each record that it hashes, and no more" {
+  hashing = each(Hashing.good, Hashing.same_tag, Hashing.three_values)
+  var index = filled(hashing, 832), cleanings = 0
+  for key in 832..3000 {
+    _ = drop(edit index, hashing, key - 832)
+    markers = index.deletion_markers()
+    var hashed = 0
+    allocated = sim.bytes_allocated(() => {
+      if key % 1000 == 0 { index.clean_up(at => read_hash(hashing, at, edit hashed)) }
+
+      index.insert_new(hashing.of(key), key, at => read_hash(hashing, at, edit hashed))
+    })
+
+    expect allocated == 16 * hashed
+    cleanings += Int(markers > 1 and index.deletion_markers() == 0)
+  }
+
+  expect cleanings > 0
 }
 
 test "markers can be cleared on request" {
@@ -290,8 +319,6 @@ test "a hash_of that gives the wrong hashes loses no position" {
   expect index.size() == 200 and index.deletion_markers() == 0
   expect positions(index) == List.filled_by(200, key => key)
 }
-
-data Unreadable { position: Int }
 
 test "a closure's failure reaches the caller" {
   var index = filled(:identity, 1)

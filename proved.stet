@@ -115,6 +115,7 @@ pub fn IndexedList.swap(edit self, first: Size, second: Size) {
 
 pub fn IndexedList.clean_up(edit self) {
   claim @keys == old @keys and @index.deletion_markers() == 0
+  claim never allocates
   claim never panics
   claim terminates
 

@@ -44,6 +44,8 @@ pub Lanes is Iterator {
   }
 }
 
+pub inline fn Lanes.size(self) -> Int { @bits.count_ones() }
+
 pub fn Lanes.lowest(self) -> Lane? {
   claim if result is some(lane) { @includes(lane) }
   claim every lane in 0..group_size {

@@ -65,6 +65,9 @@ pub inline fn Probe.clue(self) -> Clue { u8(min(@stride, max_strides)) * one_str
 
 pub inline fn is_displaced(clue: Clue) -> Bool { clue >= one_stride }
 
+// The entry has come too far for its clue to tell its home.
+pub inline fn is_too_far(clue: Clue) -> Bool { clue >= max_strides * one_stride }
+
 inline fn turns_of(clue: Clue) -> Turns { clue % one_stride }
 
 pub inline fn has_turn(clue: Clue) -> Bool { turns_of(clue) != next_turn }

@@ -8,16 +8,23 @@
 // The pub functions claim "if it was sound", in place of a `proved require`, which each program
 // that imports the package would have to prove again.
 
-part cleaning, doubling, soundness, walking, proofs/counts, proofs/doubling, proofs/reach
+part cleaning
+part doubling
+part soundness
+part walking
+part proofs/cleaning
+part proofs/counts
+part proofs/doubling
+part proofs/reach
 
 import ./group {
   Group, Lane, Lanes, Overflow, deleted, empty, empty_group, free_lanes, group_size, has_empty,
   lanes_where, lanes_with, live_lanes, no_overflow, tag_of,
 }
 import ./path {
-  Clue, Probe, Turns, clue_fits, goes_to_upper_half, group_at, has_turn, is_displaced, later_turns,
-  probe_leaves_true_clue, retrace, retrace_doubled, scattered, scattering_undoes_itself,
-  split_leaves_true_clue, strides_to,
+  Clue, Probe, Turns, clue_fits, goes_to_upper_half, group_at, has_turn, is_displaced, is_too_far,
+  later_turns, probe_leaves_true_clue, retrace, retrace_doubled, scattered,
+  scattering_undoes_itself, split_leaves_true_clue, strides_to,
 }
 
 // Only the position takes any memory. The hash that it was added under is there for the proofs.

@@ -77,15 +77,26 @@ test "a key isn't plainly new if its tag is at its home, or has passed it" {
   expect not slots.add_if_plainly_new(7, 17) and slots.live == 1
 }
 
+data Unreadable {}
+
+// Cleaning takes another route if `hash_of` can fail, whether or not it does.
+fn clean(edit slots: Slots<Int>, can_fail: Bool, hash_of: fn(Int) -> u64) {
+  if can_fail {
+    slots.clean(at => if at >= 0 { hash_of(at) } else { fail Unreadable {} })
+  } else {
+    slots.clean(hash_of)
+  }
+}
+
 test "cleaning brings an entry back to the start of its path" {
   var slots = crowded(7, 33)
   for position in 0..32 { erase_position(edit slots, 7, position) }
-  slots.clean(_ => 7)
+  clean(edit slots, each(false, true), _ => 7)
   expect (try slots.find(7, at => at == 32)).group == Probe(7, 8).group
 }
 
 // With so few hashes the paths cross, and many entries are too far from home to retrace.
-test "cleaning keeps every entry and no marker" (seed: u64) {
+test "cleaning keeps every entry and no marker" (seed: u64, can_fail: Bool) {
   var rng = random.new(seed), slots = Slots<Int>.new(8)
   hashes = List.filled_by(127, _ => seed +% u64(rng.below(5)))
   is_kept = List.filled_by(127, _ => rng.below(4) != 0)
@@ -94,7 +105,7 @@ test "cleaning keeps every entry and no marker" (seed: u64) {
     if not is_kept[position] { erase_position(edit slots, hash, position) }
   }
 
-  slots.clean(at => hashes[at])
+  clean(edit slots, can_fail, at => hashes[at])
   expect slots.markers == 0 and slots.tags.all(tags => not tags.has(deleted))
   expect slots.tags.sum(tags => tags.count(byte => byte != empty)) == is_kept.count(kept => kept)
   for position, hash in hashes {
@@ -131,7 +142,10 @@ fn needed_overflows(slots: Slots<Int>, hashes: [u64]) -> List<Overflow> {
   needed
 }
 
-test "cleaning leaves no overflow unless an entry that remains had passed that group" (seed: u64) {
+test "cleaning leaves no overflow unless an entry that remains had passed that group" (
+  seed: u64,
+  can_fail: Bool,
+) {
   var rng = random.new(seed), slots = Slots<Int>.new(16)
   hash_count = 1 + rng.below(60)
   hashes = List.filled_by(16 * 14, _ => seed +% u64(rng.below(hash_count)))
@@ -139,7 +153,7 @@ test "cleaning leaves no overflow unless an entry that remains had passed that g
   slots.remap(at => if rng.below(4) == 0 { none } else { at })
 
   needed = needed_overflows(slots, hashes)
-  slots.clean(at => hashes[at])
+  clean(edit slots, can_fail, at => hashes[at])
   for group, overflow in slots.overflows {
     for tag in u8(0)..16 { expect needed[group].has(tag) or not overflow.has(tag) }
   }

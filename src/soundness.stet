@@ -253,23 +253,11 @@ spec fn Slots.has_placed_again(self, before: Slots<Position>, slot: Slot) -> Boo
     and every group in 0..@groups() {
       every lane in 0..group_size {
         is_moved = group == slot.group and lane == slot.lane
-        (if before.tags[group][lane] < deleted and not is_moved { @tags[group][lane] < deleted })
+        (if before.tags[group][lane] < deleted and not is_moved {
+          @is_same_at(before, group, lane)
+        })
           and (if before.is_labeled(group, lane) { @is_labeled(group, lane) })
           and (if is_moved or before.is_reachable(group, lane) { @is_reachable(group, lane) })
-      }
-    }
-}
-
-// Partway through a cleaning, only the entries in the groups that are done need be within reach.
-spec fn Slots.has_cleaned(self, before: Slots<Position>, done: Int) -> Bool {
-  @groups() == before.groups()
-    and @live == before.live
-    and @markers == 0
-    and if before.is_sound() {
-      @count(:marker) == 0 and @count(:entry) == @live and every group in 0..@groups() {
-        every lane in 0..group_size {
-          @is_labeled(group, lane) and (group >= done or @is_reachable(group, lane))
-        }
       }
     }
 }

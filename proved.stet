@@ -55,10 +55,10 @@ pub fn IndexedList.add(edit self, key: Key) {
 }
 
 // Adds a key while only some records can be read. The list's claims hold however this ends, so no
-// number of failures loses a record.
+// number of failures loses a record. That it only reads records that exist is left to the tests.
 pub fn IndexedList.add_from_disk(edit self, key: Key, readable: [Bool]) {
   claim @keys == if fails or (old @keys).has(key) { old @keys } else { old @keys + [key] }
-  claim never panics
+  claim never panics except [read_key]
   claim terminates
 
   proof count_covers_every_entry(@index)

@@ -26,15 +26,13 @@ pub fn Slots.double<Position: Number, E>(edit self, hash_of: fn(Position) -> u64
   // table's, saves cache misses.
   var leftovers = @find_leftovers()
   leftovers.to_hash.sort_by(entry => entry.position)
+  prove every entry in leftovers.to_hash { @count(:copy_of(entry)) > 0 }
   hashes = read_hashes(leftovers.to_hash, hash_of)
-
-  @split_all()
-  prove if (old self).agrees_with(hash_of) {
+  prove if @agrees_with(hash_of) {
     every at, entry in leftovers.to_hash { hashes[at] == entry.hash }
-  } by {
-    prove every entry in leftovers.to_hash { (old self).count(:copy_of(entry)) > 0 }
   }
 
+  @split_all()
   @place_strays(leftovers.strays)
   @place_hashed(leftovers.to_hash, hashes)
 }

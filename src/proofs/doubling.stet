@@ -55,6 +55,7 @@ spec fn Slots.count_lanes(self, group: Int, lanes: Lanes, kind: Kind<Position>) 
 
   require 0 <= group < @groups()
   claim if every lane in 0..group_size { not lanes.includes(lane) } { result == 0 }
+  claim result <= count_in(@tags[group], @entries[group], kind)
 
   range_list(0, group_size).count(
     lane => lanes.includes(lane) and kind.includes(@tags[group][lane], @entries[group][lane])
@@ -66,6 +67,7 @@ spec fn Slots.count_dropped(self, first: Int, kind: Kind<Position>) -> Int {
   require 0 <= first <= @groups()
   decreases @groups() - first
   claim if kind is :marker { result == 0 }
+  claim result <= count_from(@tags, @entries, first, kind)
 
   if first == @groups() { return 0 }
   @count_lanes(first, @dropped_lanes(first), kind) + @count_dropped(first + 1, kind)

@@ -79,3 +79,36 @@ test "matches and hash_of can wait" {
     expect lookup == if step < 120 { :reserved } else { :found(step - 120) }
   }
 }
+
+data Unreadable {}
+
+fn is_key(position: Int, key: Int) -> Bool {
+  if position < 0 { fail Unreadable {} }
+  position == key
+}
+
+fn salted(position: Int, salt: u64) -> u64 { u64(position) ^ salt }
+
+// Its list of failures shows that only `matches` adds to them.
+fn reserve<E>(
+  edit index: HashIndex<Int>,
+  key: Int,
+  matches: fn(Int) -> Bool fails E,
+  hash_of: fn(Int) -> u64,
+) fails E {
+  _ = index.find_or_reserve(hash_of(key), key, matches, hash_of)
+}
+
+fn insert_and_clean(edit index: HashIndex<Int>, key: Int, hash_of: fn(Int) -> u64) fails nothing {
+  index.insert_new(hash_of(key), key, hash_of)
+  index.clean_up(hash_of)
+}
+
+test "a hash_of that can't fail adds no failure, however it's passed" {
+  var index = HashIndex<Int>.new()
+  stored = salted(_, 7)
+  reserve(edit index, 0, at => is_key(at, 0), stored)
+  insert_and_clean(edit index, 1, stored)
+  expect index.find_or_reserve<Unreadable>(stored(2), 2, at => is_key(at, 2), stored) == :reserved
+  expect index.size() == 3
+}

@@ -153,13 +153,27 @@ test "matches and hash_of each fail with their own error, and matches is asked f
 
 type Call = find_or_reserve(Int) | insert_new(Int) | remove(Int) | clean_up
 
+// Only a record that's indexed may be read.
+fn Disk.read_at(edit self, position: Int, hashes: [u64], indexed: [Int]) -> u64 fails BadRead {
+  expect indexed.has(position)
+  @read(hashes[position])
+}
+
 fn Call.make(self, edit index: HashIndex<Int>, hashes: [u64], edit disk: Disk) {
+  indexed = visited(index)
   match self {
-    :find_or_reserve(key) =>
-      _ = index.find_or_reserve(hashes[key], key, at => at == key, at => disk.read(hashes[at]))
-    :insert_new(key) => index.insert_new(hashes[key], key, at => disk.read(hashes[at]))
-    :remove(key) => _ = index.remove(hashes[key], at => disk.read(u64(at)) == u64(key))
-    :clean_up => index.clean_up(at => disk.read(hashes[at]))
+    :find_or_reserve(key) => _ = index.find_or_reserve(
+      hashes[key],
+      key,
+      at => if indexed.has(at) { at == key } else { panic("{at} isn't indexed") },
+      at => disk.read_at(at, hashes, indexed),
+    )
+    :insert_new(key) => index.insert_new(hashes[key], key, at => disk.read_at(at, hashes, indexed))
+    :remove(key) => _ = index.remove(
+      hashes[key],
+      at => disk.read_at(at, hashes, indexed) == hashes[key] and at == key,
+    )
+    :clean_up => index.clean_up(at => disk.read_at(at, hashes, indexed))
   }
 }
 

@@ -1,4 +1,5 @@
-// Fills a large index exactly to its capacity, replaces every entry, and then moves them all.
+// Fills a large index exactly to its capacity, replaces every entry, and then moves them all. Last,
+// it cleans and grows it with reads that fail.
 import hashindex { HashIndex }
 import splitmix { mix }
 
@@ -6,6 +7,48 @@ const count: u32 = 13 << 17
 
 fn check(holds: Bool, rule: Str) {
   if not holds { panic("it isn't true that {rule}") }
+}
+
+data Unreadable {}
+
+// Fails once no reads are left.
+fn read_hash(position: u32, edit reads_left: Int) -> u64 {
+  if reads_left == 0 { fail Unreadable {} }
+  reads_left -= 1
+  mix(count + position)
+}
+
+// Makes a call on a copy to count its reads, then with the last of them failing, and then in full.
+fn fail_last_read(
+  edit index: HashIndex<u32>,
+  call: fn(edit HashIndex<u32>, edit Int) fails Unreadable,
+) {
+  var trial = copy index, reads_left = Int(count)
+  call(edit trial, edit reads_left)
+  reads = count - reads_left
+  check(0 < reads < count / 40, "few records are hashed")
+
+  before = (index.size(), index.capacity(), index.deletion_markers())
+  reads_left = reads - 1
+  has_failed = {
+    call(edit index, edit reads_left)
+    false
+  } catch Unreadable {
+    true
+  }
+
+  check(has_failed, "the last read fails the call")
+  check((index.size(), index.capacity(), index.deletion_markers()) == before, "the counts stay")
+  check_positions(index, count)
+
+  reads_left = reads
+  call(edit index, edit reads_left)
+}
+
+fn check_positions(index: HashIndex<u32>, end: u32) {
+  for position in u32(0)..end {
+    check(index.find(mix(count + position), at => at == position) == position, "each key is found")
+  }
 }
 
 fn main() {
@@ -31,9 +74,14 @@ fn main() {
   var visits = List.filled(count, 0)
   index.each(at => { visits[at] += 1 })
   check(visits.all(times => times == 1), "each position is visited once")
-  for position in u32(0)..count {
-    check(index.find(mix(count + position), at => at == position) == position, "each key moved")
-  }
+  check_positions(index, count)
+
+  fail_last_read(edit index, (table, left) => table.clean_up(at => read_hash(at, edit left)))
+  fail_last_read(
+    edit index,
+    (table, left) => table.insert_new(mix(2 * count), count, at => read_hash(at, edit left)),
+  )
+  check_positions(index, count + 1)
 
   Console.print("{count} replacements took {rehashed} hashes to clean up after")
 }

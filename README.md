@@ -42,16 +42,18 @@ fn main() {
 | `each(visit)` | Visits every position, in no particular order. |
 | `size()`, `capacity()`, `deletion_markers()` | Count the entries, how many fit before it grows, and the markers. |
 
-`matches` may fail, as when it reads from a disk, and the index is then left as it was. `hash_of` can't fail.
+`matches` and `hash_of` may fail, as when they read from a disk, and their errors needn't have the same type. The call then fails with that error, asks about no more records, and leaves the index exactly as it was. You can make the same call again, or any other. If your functions can't fail, there's no failure to handle.
 
 ## Your part
 The index can't see your records, so it can't check these.
-- Give each position at most one entry, and have `hash_of` return the hash that it was added under. To change a key, remove its entry first. To look up by a second key, use a second index.
+- Give each position at most one entry, and have `hash_of` return the hash that it was added under. If it can't read the record, have it fail, since a made-up hash loses that record. To change a key, remove its entry first. To look up by a second key, use a second index.
 - After `:reserved`, store the record before you use the index again, or give the reservation up with `remove(hash, at => at == new_position)`.
 - Use a hash whose low byte varies, since that's the tag. If strangers choose the keys, use `siphash` with a secret key. A poor hash makes the index slow, but not wrong.
 
 ## Size and speed
 The table doubles when you add an entry and live ones already take 13 of every 16 slots. If it's deletion markers that have brought it to 14 of 16, it cleans itself in the same memory. With a good hash, either one hashes only about one record in 50. It never shrinks.
+
+If a function that you give the call can fail, a cleaning gets all its hashes before it changes anything. That takes 16 bytes for each record that it hashes, until the call ends, and nothing for the other entries. Otherwise a cleaning allocates nothing.
 
 [bench/load.stet](bench/load.stet) fills a list with names of 30 to 80 bytes, looks them up, replaces them, and repairs the index after a sort. These are its seconds on one core of a shared Intel Xeon, where they vary by a third from run to run. Most of the time goes to cache misses on the records and their names.
 
@@ -81,16 +83,16 @@ Proved of each call, in [hashindex.stet](hashindex.stet) and src/:
 - A record is compared only when its tag is the hash's, and never beyond the first group whose overflow bits say that the tag hasn't passed it.
 - Find-or-reserve adds an entry only if none under that hash matches, even by its shortcut. Otherwise it changes nothing.
 - A new index is the smallest that has the capacity you asked for. Adding an entry grows the table exactly when the live entries are at capacity. If markers fill it, it's cleaned at the same size.
-- `clean_up` allocates nothing, apart from what `hash_of` does.
-- Growing and cleaning leave no marker. They keep every entry, if `hash_of` returns the hashes that the entries were added under.
+- The steps of a cleaning that change the table allocate nothing, apart from what `hash_of` does. Nor does the rest of `clean_up`, if `hash_of` can't fail.
+- Growing and cleaning leave no marker when they succeed. They keep every entry, if each call of `hash_of` either fails or returns the hash that the entry was added under.
 - `move` and `swap` change just the entries that you name, if each position is indexed only under the hash that you give. They fail for a position that has no entry.
 - `remap` gives every entry its new position or removes it, and `each` comes to every entry once.
-- A call that fails changes nothing.
+- A call that fails changes nothing, whether `matches` failed, or `hash_of` did.
 
 Proved of calls together, in [proved.stet](proved.stet):
-- For a list that's kept with an index of Int positions, through any additions, removals, swaps and cleanings, a lookup gives the same answer as a search of the whole list, and no key is stored twice.
-- That index only gives your functions positions that have a record, and only has `matches` compare one with the hash's tag.
-- No call on that index panics or hangs. Nor does one on any index of u32 positions, even if your functions give wrong answers. That supposes that they return, and that memory doesn't run out.
+- For a list that's kept with an index of Int positions, through any additions, removals, swaps and cleanings, a lookup gives the same answer as a search of the whole list, and no key is stored twice. That holds however many additions and cleanings have failed to read a record.
+- That index only gives your functions positions that have a record, and only has `matches` compare one with the hash's tag. For an addition whose functions can fail, the first of those is only tested.
+- No call on that index panics or hangs. Nor does one on any index of u32 positions, even if your functions fail or give wrong answers. That supposes that they return, and that memory doesn't run out.
 
 Where the proofs stop:
 - They're checked for u32 and Int positions, and for the functions that this project passes in. Those include ones that read their answers from an arbitrary list. What's proved about a function's answers holds only if it edits nothing and uses no port.
@@ -98,11 +100,13 @@ Where the proofs stop:
 - Nothing checks your part, above.
 
 Only tested:
+- That a call fails with your function's own error, and asks about no record after that. And that it changes nothing when a record is read well at one time and not at another, since the proofs are for functions that keep no state.
 - How many records growing and cleaning hash, and in what order, and that `remap` asks about each position once.
-- That the table doesn't clean itself before markers fill it, and that the call which then cleans it allocates nothing.
+- That the table doesn't clean itself before markers fill it, and that the call which then cleans it allocates nothing if your functions can't fail.
+- That a cleaning takes only its 16 bytes for each hashed record if they can.
 - That hashes spread evenly, so that few records are compared, even when you copy entries to another index in the order of `each` or `remap`.
 - That cleaning forgets which groups the removed entries had passed, which keeps searches short. That's proved for growing, but for cleaning only when every entry is at home.
 
-The tests also compare the index with a plain search of a list, with good hashes and with ones that all collide, and with a Map on thousands of names. They try other types of position, and functions that wait or answer at random. They replace, move and visit every entry in a full table of 1.7 million.
+The tests also compare the index with a plain search of a list, with good hashes and with ones that all collide, and with a Map on thousands of names. They try other types of position, and functions that wait or answer at random. They fail every read of each call in turn. They replace, move and visit every entry in a full table of 1.7 million.
 
 `stet add` reports 6 guards and 1 call of `panic`, which are checked at run time. Five guards are on counters, one is on an entry's home as the table grows, and the panic is for a table with no free slot. The proofs in proved.stet show that none of them is set off. Your own build doesn't use those proofs, so `must not panic` rejects code that adds or removes an entry, though `must only panic explicitly` accepts it.

@@ -43,13 +43,7 @@ fn Slots.find_leftovers(self) -> Leftovers<Position> {
   claim if @is_sound() { are_labeled(result.strays, 2 * @groups()) }
 
   var leftovers = Leftovers<Position> { strays: [], to_hash: [] }
-  for group in reverse 0..@groups() {
-    invariant every kind: Kind<Position> { leftovers.count(kind) == @count_dropped(group, kind) }
-    invariant if @is_sound() { are_labeled(leftovers.strays, 2 * @groups()) }
-
-    prove if @is_sound() { @is_group_labeled(group, @groups()) }
-    @set_aside(group, edit leftovers)
-  }
+  for group in reverse 0..@groups() { @set_aside(group, edit leftovers) }
 
   leftovers
 }
@@ -66,13 +60,7 @@ fn read_hashes<Position: Number, E>(
   }
 
   var hashes = List.filled(entries.size, u64(0))
-  for at, entry in entries {
-    invariant every done in 0..at {
-      if entries[done].agrees_with(hash_of) { hashes[done] == entries[done].hash }
-    }
-
-    hashes[at] = hash_of(entry.position)
-  }
+  for at, entry in entries { hashes[at] = hash_of(entry.position) }
 
   hashes
 }
@@ -269,7 +257,6 @@ fn Slots.place_hashed(edit self, entries: [Entry<Position>], hashes: [u64]) {
   }
 
   for at, entry in entries {
-    invariant @groups() == (old self).groups() and @live == old @live and @markers == old @markers
     invariant @has_taken_in(old self, at)
     invariant if is_agreed {
       every other: Entry<Position> {

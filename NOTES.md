@@ -13,6 +13,8 @@
 10. My functions are only asked about positions that have an entry.
 11. A call that fails, through any function of mine, leaves the index exactly as it was.
 12. If `hash_of` either fails or gives the right hash, every record that I've indexed is found, however many calls have failed.
+13. After any mix of calls, listing a key gives each of its indexed records that my check accepts exactly once, and nothing that my check rejects. Counting agrees, and removing all takes just those, leaving every other record findable.
+14. A batch goes in whole or not at all, and removing all takes every match or none.
 
 ## Other rules
 - "Holds only positions" means no keys. A slot also has a tag and one more byte, and each group of 16 slots has two, which save nearly all the hashing.
@@ -27,6 +29,11 @@
 - Growing and cleaning forget which groups the removed entries had passed, so those no longer lengthen a search.
 - If `hash_of` returns the wrong hash for a record, its entry is indexed under that hash from then on.
 - A `move` or a `swap` that fails changes nothing. One that's given a wrong hash with the right tag may succeed, and then repairs that position's entry under its true hash.
-- If `insert_new` is given one key twice, both entries are kept, and `find` and `remove` may pick either.
-- Growing hashes a record at most once, in the order of their positions. Cleaning hashes them in any order, and may hash one more than once if `hash_of` can't fail.
+- If a key has several entries, `find`, `find_or_reserve` and `remove` may pick any that matches.
+- Listing, counting and removing all ask only about records whose tag is the hash's, at most once each, and search no further than a lookup that finds nothing. A check that accepts another key's record with that tag may be given it too.
+- Removing all hashes nothing, keeps the capacity, and leaves the markers that removing them one at a time would.
+- A batch compares no record, and `hash_of` is never asked about its positions. If it repeats a position, that position gets two entries.
+- If the entries and a batch together exceed the capacity, the table grows to the smallest that holds them. Otherwise it's cleaned first if they and the markers would exceed 14 of every 16 slots. Otherwise nothing is hashed.
+- Loading by one batch for each key takes time roughly in proportion to the records, growth included, however many share a key.
+- Growing hashes a record at most once, in the order of their positions, however many doublings it takes. Cleaning hashes them in any order, and may hash one more than once if `hash_of` can't fail.
 - Copying entries to another index in the order that `each` or `remap` visits them doesn't make them pile up there.

@@ -72,6 +72,27 @@ pub inline fn HashIndex.find<Position: Number, E>(
   @slots.position(try @search(hash, matches))
 }
 
+// Returns the position of every record that matches, in ascending order. It asks about the records
+// that `find` would if it found nothing, once each.
+pub fn HashIndex.find_all<Position: Number, E>(
+  self,
+  hash: u64,
+  matches: fn(Position) -> Bool fails E,
+) -> List<Position> fails E {
+  @slots.sorted_positions(@slots.find_all(hash, matches))
+}
+
+// Returns how many positions `find_all` would, without allocating.
+pub fn HashIndex.count_all<Position: Number, E>(
+  self,
+  hash: u64,
+  matches: fn(Position) -> Bool fails E,
+) -> Size fails E {
+  claim never allocates
+
+  @slots.count_all(hash, matches)
+}
+
 // Finds the key's record, or else makes an entry for it at `new_position`. After `:reserved`, store
 // the record there before the index is next used, or give up the reservation with
 // `remove(hash, at => at == new_position)`.

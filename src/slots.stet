@@ -10,6 +10,7 @@
 
 part cleaning
 part doubling
+part listing
 part soundness
 part walking
 part proofs/cleaning

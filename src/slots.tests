@@ -52,6 +52,7 @@ test "a search ends even if its tag has passed every group" {
   })
 
   expect found is none and compared == 100
+  expect slots.find_all(7, _ => true).size == 100 and slots.count_all(7, _ => true) == 100
 }
 
 test "a group that has an empty slot needs no marker" {

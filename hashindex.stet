@@ -182,6 +182,19 @@ pub inline fn HashIndex.remove<Position: Number, E>(
   position
 }
 
+// Removes the entries that `find_all` would list, and returns their positions in ascending order.
+pub fn HashIndex.remove_all<Position: Number, E>(
+  edit self,
+  hash: u64,
+  matches: fn(Position) -> Bool fails E,
+) -> List<Position> fails E {
+  // Nothing changes until every record has been compared.
+  found = @slots.find_all(hash, matches)
+  positions = @slots.sorted_positions(found)
+  @slots.erase_all(found)
+  positions
+}
+
 // Repairs the entry of one record that moved, to a position that has no entry.
 pub inline fn HashIndex.move(edit self, hash: u64, from: Position, to: Position) fails NotIndexed {
   claim @size() == (old self).size() and @capacity() == (old self).capacity()

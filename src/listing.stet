@@ -67,3 +67,9 @@ pub fn Slots.sorted_positions(self, found: [Slot]) -> List<Position> {
   positions.sort()
   positions
 }
+
+pub fn Slots.erase_all(edit self, found: [Slot]) {
+  require found.all(slot => slot.group < @groups())
+
+  for slot in found { @erase(slot) }
+}

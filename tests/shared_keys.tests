@@ -26,6 +26,16 @@ fn full_index() -> HashIndex<Int> {
   index
 }
 
+fn counts(index: HashIndex<Int>) -> (Int, Int, Int) {
+  (index.size(), index.capacity(), index.deletion_markers())
+}
+
+fn visited(index: HashIndex<Int>) -> List<Int> {
+  var positions = List<Int>()
+  index.each(at => positions.push(at))
+  positions
+}
+
 fn index_of(customers: [Text]) -> HashIndex<Int> {
   var index = HashIndex<Int>.new()
   for position, name in reverse customers {
@@ -49,19 +59,37 @@ test "each customer's orders are listed in ascending order, and counted" {
   expect orders_of(index, customers, "dee") == []
 }
 
-test "listing and counting ask just what a lookup that finds nothing does" {
-  spread = each(1, 5, 40, 1000)
+test "some of a customer's orders can be removed" {
+  customers: List<Text> = ["ann", "bob", "ann", "cy", "ann", "bob", "ann"]
+  var index = index_of(customers)
+  expect index.remove_all(xxh64("ann"), at => customers[at] == "ann" and at > 1) == [2, 4, 6]
+  expect counts(index) == (4, 13, 0)
+  expect index.remove_all(xxh64("ann"), at => customers[at] == "ann" and at > 1) == []
+}
+
+// The hashes of 832 records, which have few tags between them.
+fn crowded_hashes(keys: Int) -> List<u64> {
+  List.filled_by(832, at => splitmix.mix(u64(at % keys)) & ~0xec)
+}
+
+// It has markers too.
+fn crowded_index(hashes: [u64]) -> HashIndex<Int> {
   var index = HashIndex<Int>.new()
-  hashes = List.filled_by(832, at => splitmix.mix(u64(at % spread)) & ~0xec)
   for position, hash in hashes { index.insert_new(hash, position, at => hashes[at]) }
   index.remap(at => if at % 7 == 0 { none } else { at })
+  index
+}
 
+test "listing, counting and removing all ask just what a lookup that finds nothing does" {
+  hashes = crowded_hashes(each(1, 5, 40, 1000))
+  var index = crowded_index(hashes)
   for hash in hashes[..40] {
-    var lookup = Disk {}, listing = Disk {}, counting = Disk {}
+    var lookup = Disk {}, listing = Disk {}, counting = Disk {}, removing = Disk {}
     expect index.find(hash, at => lookup.read(at, false)) is none
     expect index.find_all(hash, at => listing.read(at, true)) == lookup.asked.sorted()
     expect index.count_all(hash, at => counting.read(at, true)) == lookup.asked.size
-    expect listing.asked == lookup.asked and counting.asked == lookup.asked
+    _ = index.remove_all(hash, at => removing.read(at, at % 10 == 0))
+    for disk in [listing, counting, removing] { expect disk.asked == lookup.asked }
     expect Set.of(lookup.asked).size == lookup.asked.size
   }
 }
@@ -87,4 +115,31 @@ test "counting allocates nothing, even if the check can fail" {
   })
 
   expect allocated == 0 and evens == 52 and all == 104
+}
+
+test "removing all can fail at any question, and then asks no more and changes nothing" {
+  var index = full_index()
+  for number in 0..104 {
+    var disk = Disk { bad_read: number }
+    expect index.remove_all(7, at => disk.read(at, at % 2 == 0)) fails BadRead { number }
+    expect disk.asked.size == number + 1
+    expect counts(index) == (104, 104, 0) and index.find_all(7, _ => true) == span(0, 103)
+  }
+
+  var disk = Disk {}
+  expect index.remove_all(7, at => disk.read(at, at % 2 == 0)) == List.filled_by(52, at => 2 * at)
+  expect counts(index) == (52, 104, 48)
+  expect index.find_all(7, _ => true) == List.filled_by(52, at => 2 * at + 1)
+}
+
+test "removing all leaves the index that removing them one at a time would" {
+  hashes = crowded_hashes(each(1, 5, 40, 1000))
+  var together = crowded_index(hashes), singly = crowded_index(hashes)
+  for hash in hashes[..40] {
+    for gone in reverse together.remove_all(hash, at => hashes[at] == hash and at % 3 != 0) {
+      expect singly.remove(hash, at => at == gone) == gone
+    }
+
+    expect counts(together) == counts(singly) and visited(together) == visited(singly)
+  }
 }

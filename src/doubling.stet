@@ -244,6 +244,9 @@ fn Slots.place_strays(edit self, strays: [Stray<Position>]) {
   }
 }
 
+// A good hash hardly ever takes this many strides, unless many records share it.
+const long_path = 8
+
 fn Slots.place_hashed(edit self, entries: [Entry<Position>], hashes: [u64]) {
   spec is_agreed = every at, entry in entries { hashes[at] == entry.hash }
 
@@ -256,6 +259,9 @@ fn Slots.place_hashed(edit self, entries: [Entry<Position>], hashes: [u64]) {
     }
   }
 
+  // Where each long path last had room. If a crowded key's entries all started from home, the time
+  // would go up with the square of their number.
+  var stops = Map<u64, Probe>()
   for at, entry in entries {
     invariant @has_taken_in(old self, at)
     invariant if is_agreed {
@@ -264,6 +270,9 @@ fn Slots.place_hashed(edit self, entries: [Entry<Position>], hashes: [u64]) {
       }
     }
 
-    _ = @place_by_hash(hashes[at], entry.position)
+    hash = hashes[at]
+    var probe = stops.get(hash) else Probe(hash, @groups())
+    _ = @place_from(edit probe, tag_of(hash), Entry(hash, entry.position))
+    if probe.stride >= long_path { stops[hash] = probe }
   }
 }

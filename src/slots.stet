@@ -183,17 +183,17 @@ inline fn Slots.write(edit self, probe: Probe, lane: Lane, tag: u8, entry: Entry
   replaced
 }
 
-// Returns the first free slot on a path, and adds the tag to the overflow of each group before it.
-// It's none only if the whole table is full.
+// Returns the first free slot on a path from `start` on, and adds the tag to the overflow of each
+// group that it passes. It's none only if the rest of the path is full.
 inline fn find_room(
   tags: [Group],
   edit overflows: [Overflow],
-  home: Probe,
+  start: Probe,
   tag: u8,
 ) -> (Probe, Lane)? {
   require tags.size.is_power_of_two(), overflows.size == tags.size
-  require home.group < tags.size, home.stride == 0
-  claim if result is some((probe, _)) { probe.group < tags.size }
+  require start.group < tags.size, start.stride < tags.size
+  claim if result is some((probe, _)) { probe.group < tags.size and probe.stride < tags.size }
   claim if result is some((probe, lane)) { tags[probe.group][lane] >= deleted }
   claim only_gained(old overflows, overflows)
   claim every group in 0..tags.size {
@@ -201,28 +201,22 @@ inline fn find_room(
   }
 
   claim every hash: u64 {
-    if home.is_on_path(hash, tags.size) and tag == tag_of(hash) {
+    if can_resume(tags, old overflows, hash, start) and tag == tag_of(hash) {
       match result {
         some((probe, _)) =>
-          probe.is_on_path(hash, tags.size) and reaches(overflows, hash, probe.group)
+          can_resume(tags, overflows, hash, probe) and reaches(overflows, hash, probe.group)
         none => every stride in 0..tags.size { is_full(tags[group_at(hash, stride, tags.size)]) }
       }
     }
   }
 
-  var probe = home
+  var probe = start
   loop {
     invariant probe.group < tags.size and probe.stride < tags.size
 
     invariant every hash: u64 {
-      if home.is_on_path(hash, tags.size) and tag == tag_of(hash) {
-        probe.is_on_path(hash, tags.size) and passes(overflows, hash, probe.stride)
-      }
-    }
-
-    invariant every hash: u64 {
-      if home.is_on_path(hash, tags.size) and tag == tag_of(hash) {
-        every stride in 0..probe.stride { is_full(tags[group_at(hash, stride, tags.size)]) }
+      if can_resume(tags, old overflows, hash, start) and tag == tag_of(hash) {
+        can_resume(tags, overflows, hash, probe)
       }
     }
 
@@ -243,9 +237,21 @@ inline fn Slots.place(edit self, home: Probe, tag: u8, entry: Entry<Position>) -
     @has_placed(old self, entry, result)
   }
 
+  var probe = home
+  @place_from(edit probe, tag, entry)
+}
+
+// The same, but it starts at the probe, and leaves that at the entry's group. The next entry with
+// that hash can start there, so long as no slot has been freed.
+inline fn Slots.place_from(edit self, edit probe: Probe, tag: u8, entry: Entry<Position>) -> u8 {
+  require probe.group < @groups(), probe.stride < @groups()
+  claim probe.group < @groups() and probe.stride < @groups()
+  claim @groups() == (old self).groups() and @live == old @live and @markers == old @markers
+
   proof path_has_room(self, entry.hash)
-  (probe, lane) =
-    find_room(@tags, edit @overflows, home, tag) else panic("the table has no free slot")
+  (stop, lane) =
+    find_room(@tags, edit @overflows, probe, tag) else panic("the table has no free slot")
+  probe = stop
   proof gains_keep_reach(old @overflows, @overflows)
   proof if probe.is_on_path(entry.hash, @groups()) {
     probe_leaves_true_clue(probe, entry.hash, @groups())

@@ -23,6 +23,18 @@ test "doubling keeps every entry" {
   for position in 0..100 { expect larger.find(7, at => at == position) is not none }
 }
 
+test "placing hashed entries puts each where a search for room from its home would" (seed: u64) {
+  var rng = random.new(seed), resumed = Slots<Int>.new(64), plain = Slots<Int>.new(64)
+  hash_count = 1 + rng.below(6)
+  hashes = List.filled_by(64 * 13, _ => seed +% u64(rng.below(hash_count)))
+  resumed.place_hashed(List.filled_by(hashes.size, at => Entry<Int>.new(hashes[at], at)), hashes)
+  for position, hash in hashes { plain.add(hash, position) }
+
+  expect resumed.tags == plain.tags and resumed.clues == plain.clues
+  expect resumed.overflows == plain.overflows
+  expect walk_order(edit resumed, false) == walk_order(edit plain, false)
+}
+
 fn erase_position(edit slots: Slots<Int>, hash: u64, position: Int) {
   slots.erase(slots.find(hash, at => at == position) else panic("{position} is unreachable"))
 }

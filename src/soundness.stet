@@ -48,6 +48,14 @@ spec fn reaches(overflows: [Overflow], hash: u64, group: Int) -> Bool {
   }
 }
 
+// The probe is on the hash's path, and each group before it is full and has the hash's tag in its
+// overflow. So a search for room may as well start here.
+spec fn can_resume(tags: [Group], overflows: [Overflow], hash: u64, probe: Probe) -> Bool {
+  probe.is_on_path(hash, tags.size)
+    and passes(overflows, hash, probe.stride)
+    and every stride in 0..probe.stride { is_full(tags[group_at(hash, stride, tags.size)]) }
+}
+
 // None of the group's entries with this hash's tag is a match.
 spec fn Slots.rejects<Position: Number, E>(
   self,

@@ -37,6 +37,34 @@ pub fn Slots.double<Position: Number, E>(edit self, hash_of: fn(Position) -> u64
   @place_hashed(leftovers.to_hash, hashes)
 }
 
+// Grows the table by any number of doublings, by hashing every record and filling a new table.
+pub fn Slots.rebuild<Position: Number, E>(
+  edit self,
+  groups: Size,
+  hash_of: fn(Position) -> u64 fails E,
+) fails E {
+  require groups.is_power_of_two(), groups > @groups()
+
+  var entries = @live_entries()
+  entries.sort_by(entry => entry.position)
+  hashes = read_hashes(entries, hash_of)
+
+  var larger = Slots<Position>.new(groups)
+  larger.place_hashed(entries, hashes)
+  larger.live = @live
+  self = larger
+}
+
+fn Slots.live_entries(self) -> List<Entry<Position>> {
+  var entries = List<Entry<Position>>()
+  entries.reserve_exact(@live)
+  for group in reverse 0..@groups() {
+    for lane in live_lanes(@tags[group]) { entries.push(@entries[group][lane]) }
+  }
+
+  entries
+}
+
 fn Slots.find_leftovers(self) -> Leftovers<Position> {
   claim result.strays.all(stray => stray.home < 2 * @groups())
   claim every kind: Kind<Position> { result.count(kind) == @count_dropped(0, kind) }

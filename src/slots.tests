@@ -48,6 +48,20 @@ test "erasing any one entry leaves the rest reachable" {
   }
 }
 
+test "rebuilding keeps every entry and no marker, and hashes each record once, in order" {
+  var slots = crowded(7, 100), asked = List<Int>()
+  for position in 0..20 { erase_position(edit slots, 7, position) }
+  slots.rebuild(64, at => {
+    asked.push(at)
+    7
+  })
+
+  expect slots.groups() == 64 and slots.live == 80 and slots.markers == 0
+  check_counts(slots)
+  expect asked == List.filled_by(80, at => 20 + at)
+  expect slots.sorted_positions(slots.find_all(7, _ => true)) == asked
+}
+
 test "a search passes a group that has only markers" {
   var slots = crowded(7, 17)
   for position in 0..16 { erase_position(edit slots, 7, position) }

@@ -157,6 +157,27 @@ pub inline fn HashIndex.insert_new<Position: Number, E>(
   @slots.add(hash, position)
 }
 
+// Adds an entry for each position, beside any that the key already has, without comparing any
+// record. `hash_of` isn't asked about these positions, so you can store their records afterward.
+pub fn HashIndex.insert_all<Position: Number, E>(
+  edit self,
+  hash: u64,
+  positions: [Position],
+  hash_of: fn(Position) -> u64 fails E,
+) fails E {
+  // Room is made for the whole batch first, since nothing after that can fail.
+  if @upkeep(positions.size) is some(upkeep) {
+    groups = sizing.groups_for(@size() + positions.size)
+    if groups > 2 * @slots.groups() {
+      @slots.rebuild(groups, hash_of)
+    } else {
+      @make_room(upkeep, hash_of)
+    }
+  }
+
+  @slots.add_all(hash, positions)
+}
+
 // Removes the entry that `find` would return, and returns its position. If you already know the
 // position, `at => at == position` removes its entry without reading any record.
 pub inline fn HashIndex.remove<Position: Number, E>(
@@ -320,8 +341,8 @@ pub fn HashIndex.each<Position: Number, E>(self, visit: fn(Position) fails E) fa
   @slots.each(visit)
 }
 
-inline fn HashIndex.upkeep(self) -> Upkeep? {
-  sizing.upkeep_for(@slots.groups(), @slots.live, @slots.markers)
+inline fn HashIndex.upkeep(self, added: Size = 1) -> Upkeep? {
+  sizing.upkeep_for(@slots.groups(), @slots.live, @slots.markers, added)
 }
 
 // This is rare, so it isn't marked inline.

@@ -22,17 +22,17 @@ pub fn groups_for(entries: Size) -> Size {
 
 pub type Upkeep = grow | clean
 
-// What a table has to do, if anything, before it takes one more entry.
-pub inline fn upkeep_for(groups: Size, live: Size, markers: Size) -> Upkeep? {
+// What a table has to do, if anything, before it takes this many more entries.
+pub inline fn upkeep_for(groups: Size, live: Size, markers: Size, added: Size = 1) -> Upkeep? {
   // However many markers there are, only live entries make it grow.
-  claim (result == :grow) == (live >= 13 * groups)
+  claim (result == :grow) == (live + added > 13 * groups)
 
   // A cleaning frees more than one slot in 16, so its cost is spread over that many removals.
   claim if result == :clean { markers > groups }
 
-  // An entry that needs no upkeep still leaves one slot in 8 empty.
-  claim if result is none { 16 * groups - (live + markers + 1) >= 2 * groups }
+  // Entries that need no upkeep still leave one slot in 8 empty.
+  claim if result is none { 16 * groups - (live + markers + added) >= 2 * groups }
 
-  if live >= capacity_of(groups) { return :grow }
-  if live + markers >= groups * used_per_group { :clean } else { none }
+  if live + added > capacity_of(groups) { return :grow }
+  if live + markers + added > groups * used_per_group { :clean } else { none }
 }

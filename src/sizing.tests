@@ -15,3 +15,11 @@ test upkeep_for {
   4, 52, 0 => :grow
   4, 52, 4 => :grow
 }
+
+test "a batch needs the upkeep that its last entry would" {
+  expect upkeep_for(4, 52, 4, added: 0) is none
+  expect upkeep_for(4, 40, 10, added: 6) is none
+  expect upkeep_for(4, 40, 10, added: 7) == :clean
+  expect upkeep_for(4, 40, 10, added: 12) == :clean
+  expect upkeep_for(4, 40, 10, added: 13) == :grow
+}

@@ -275,6 +275,14 @@ pub inline fn Slots.add(edit self, hash: u64, position: Position) {
   @count_entry(@place_by_hash(hash, position))
 }
 
+// Adds an entry for each position, in one trip along the hash's path. They all have to fit.
+pub fn Slots.add_all(edit self, hash: u64, positions: [Position]) {
+  var probe = Probe(hash, @groups())
+  for position in positions {
+    @count_entry(@place_from(edit probe, tag_of(hash), Entry(hash, position)))
+  }
+}
+
 // Adds an entry if its home has room, and shows that a search would compare no record. That's so
 // for most new keys. Returns whether it did.
 pub inline fn Slots.add_if_plainly_new(edit self, hash: u64, position: Position) -> Bool {

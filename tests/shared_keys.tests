@@ -59,12 +59,17 @@ test "each customer's orders are listed in ascending order, and counted" {
   expect orders_of(index, customers, "dee") == []
 }
 
-test "some of a customer's orders can be removed" {
-  customers: List<Text> = ["ann", "bob", "ann", "cy", "ann", "bob", "ann"]
+test "some of a customer's orders can be removed, and others added and moved" {
+  var customers: List<Text> = ["ann", "bob", "ann", "cy", "ann", "bob", "ann"]
   var index = index_of(customers)
   expect index.remove_all(xxh64("ann"), at => customers[at] == "ann" and at > 1) == [2, 4, 6]
   expect counts(index) == (4, 13, 0)
   expect index.remove_all(xxh64("ann"), at => customers[at] == "ann" and at > 1) == []
+
+  index.insert_all(xxh64("ann"), [9, 2], at => xxh64(customers[at]))
+  index.move(xxh64("ann"), 0, 8)
+  customers.grow_to(10, "ann")
+  expect orders_of(index, customers, "ann") == [2, 8, 9]
 }
 
 // The hashes of 832 records, which have few tags between them.
@@ -142,4 +147,99 @@ test "removing all leaves the index that removing them one at a time would" {
 
     expect counts(together) == counts(singly) and visited(together) == visited(singly)
   }
+}
+
+test "keys that share a tag are told apart, and one with another tag isn't asked about" {
+  hashes = List.filled_by(80, at => u64(if at < 40 { 7 } else if at < 60 { 263 } else { 8 }))
+  var index = HashIndex<Int>.new()
+  for (first, last) in [(0, 39), (40, 59), (60, 79)] {
+    index.insert_all(hashes[first], span(first, last), at => hashes[at])
+  }
+
+  expect counts(index) == (80, 104, 0)
+  var listing = Disk {}, removing = Disk {}
+  expect index.find_all(7, at => listing.read(at, hashes[at] == 7)) == span(0, 39)
+  expect index.remove_all(7, at => removing.read(at, hashes[at] == 7)) == span(0, 39)
+  for disk in [listing, removing] {
+    expect disk.asked.all(at => at < 60) and Set.of(disk.asked).size == disk.asked.size
+  }
+
+  expect index.find_all(263, at => hashes[at] == 263) == span(40, 59)
+}
+
+// Adds a batch under the hash 9 to an index whose entries all have the hash 7, failing each read in
+// turn. Returns the positions that were read once none failed.
+fn retry_batch(edit index: HashIndex<Int>, batch: [Int]) -> List<Int> {
+  before = (counts(index), visited(index), index.find_all(7, _ => true))
+  var disk = Disk { bad_read: 0 }
+  loop {
+    {
+      index.insert_all(9, batch, at => disk.read(at, u64(7)))
+      expect index.find_all(7, _ => true) == before.2 and index.find_all(9, _ => true) == batch
+      return disk.asked
+    } catch BadRead { number } {
+      expect number == disk.bad_read and disk.asked.size == number + 1
+      expect (counts(index), visited(index), index.find_all(7, _ => true)) == before
+      expect index.find_all(9, _ => true) == []
+      disk = Disk { bad_read: number + 1 }
+    }
+  }
+}
+
+test "a batch that takes several doublings can fail at any read, and then changes nothing" {
+  (last, expected) = each((599, (504, 832, 0)), (511, (416, 416, 0)), (304, (209, 416, 0)))
+  var index = full_index()
+  expect retry_batch(edit index, span(200, last)) == span(0, 103)
+  expect counts(index) == expected
+}
+
+test "a batch that takes one doubling reads just what a single entry would" {
+  var index = full_index(), single = full_index(), disk = Disk {}
+  single.insert_new(9, 200, at => disk.read(at, u64(7)))
+  expect retry_batch(edit index, span(200, each(200, 303))) == disk.asked
+  expect index.capacity() == 208 and disk.asked.size == 56
+}
+
+data NoHash {}
+
+fn index_with_markers() -> HashIndex<Int> {
+  var index = full_index()
+  expect index.remove_all(7, at => at < 20) == span(0, 19)
+  expect counts(index) == (84, 104, 20)
+  index
+}
+
+test "an empty batch changes nothing, and reads nothing" {
+  var index = if each(false, true) { index_with_markers() } else { full_index() }
+  before = (counts(index), visited(index))
+  index.insert_all(9, [], _ => fail NoHash {})
+  expect (counts(index), visited(index)) == before
+}
+
+test "a batch that fits beside the markers reads nothing" {
+  var index = index_with_markers()
+  index.insert_all(9, span(200, 207), _ => fail NoHash {})
+  expect index.size() == 92 and index.capacity() == 104
+}
+
+test "a larger batch cleans the table, or grows it if the entries need the room" {
+  (last, expected) = each((208, (93, 104, 0)), (219, (104, 104, 0)), (220, (105, 208, 0)))
+  var index = index_with_markers()
+  expect index.insert_all(9, span(200, last), _ => fail NoHash {}) fails NoHash {}
+  expect counts(index) == (84, 104, 20)
+  expect retry_batch(edit index, span(200, last)).all(at => 20 <= at < 104)
+  expect counts(index) == expected
+}
+
+test "a batch cleans the table without allocating, if hash_of can't fail" {
+  var index = index_with_markers()
+  batch = span(200, 219)
+  expect sim.bytes_allocated(() => index.insert_all(9, batch, _ => 7)) == 0
+  expect counts(index) == (104, 104, 0)
+}
+
+test "a first batch reads nothing, however large it is" {
+  var index = HashIndex<Int>.new()
+  index.insert_all(7, span(0, 999).reversed(), _ => fail NoHash {})
+  expect counts(index) == (1000, 1664, 0) and index.find_all(7, _ => true) == span(0, 999)
 }

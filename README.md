@@ -35,6 +35,10 @@ fn main() {
 | `find_or_reserve(hash, new_position, matches, hash_of)` | Returns `:found(position)`, or makes an entry for `new_position` and returns `:reserved`. |
 | `insert_new(hash, position, hash_of)` | Adds a key that you know is new, without comparing any record. |
 | `remove(hash, matches)` | Removes an entry and returns its position, or none. |
+| `find_all(hash, matches)` | Returns the position of every record that matches, in ascending order. |
+| `count_all(hash, matches)` | Returns how many match, without allocating. |
+| `insert_all(hash, positions, hash_of)` | Adds an entry for each position, beside any that the key has, without comparing any record. |
+| `remove_all(hash, matches)` | Removes every entry that matches, and returns their positions in ascending order. |
 | `move(hash, from, to)` | Repairs the entry of a record that moved. Fails with `NotIndexed` if it has none. |
 | `swap(first_hash, first, second_hash, second)` | The same, for two records that traded places. Give their old positions. |
 | `remap(new_position)` | Repairs every entry after a sort or a compaction, and removes those that get none. |
@@ -43,6 +47,51 @@ fn main() {
 | `size()`, `capacity()`, `deletion_markers()` | Count the entries, how many fit before it grows, and the markers. |
 
 `matches` and `hash_of` may fail, as when they read from a disk, and their errors needn't have the same type. The call then fails with that error, asks about no more records, and leaves the index exactly as it was. You can make the same call again, or any other. If your functions can't fail, there's no failure to handle.
+
+## Keys that many records share
+This keeps orders in a list, indexed by number and by customer, and deletes one customer's orders.
+
+```stet
+import local/hashindex { HashIndex }
+import xxh { xxh64 }
+
+data Order { number: u64, customer: Text }
+
+// Where an order is once those that have gone are taken out of the list.
+fn new_position(at: u32, gone: [u32]) -> u32? {
+  earlier = gone.partition_point(gap => gap < at)
+  if gone.get(earlier) == at { none } else { at - u32(earlier) }
+}
+
+fn main() {
+  var orders = List<Order>(), by_number = HashIndex<u32>.new(), by_customer = HashIndex<u32>.new()
+  for (customer, numbers) in [("ann", [101, 104]), ("bob", [102, 106]), ("cy", [103, 105])] {
+    var batch = List<u32>()
+    for number in numbers {
+      position = u32(orders.size)
+      orders.push(Order { number: u64(number), customer })
+      by_number.insert_new(u64(number), position, at => orders[at].number)
+      batch.push(position)
+    }
+
+    by_customer.insert_all(xxh64(customer), batch, at => xxh64(orders[at].customer))
+  }
+
+  // The orders that remain move down, so both indexes are repaired, each in one pass.
+  gone = by_customer.remove_all(xxh64("ann"), at => orders[at].customer == "ann")
+  orders.retain(order => order.customer != "ann")
+  by_number.remap(at => new_position(at, gone))
+  by_customer.remap(at => new_position(at, gone))
+
+  Console.print("{by_customer.count_all(xxh64("ann"), at => orders[at].customer == "ann")}")  // 0
+  Console.print("{by_customer.find_all(xxh64("cy"), at => orders[at].customer == "cy")}")  // [2, 3]
+  if by_number.find(106, at => orders[at].number == 106) is some(position) {
+    Console.print("order 106 is at {position} of {by_number.size()}")  // order 106 is at 1 of 4
+  }
+}
+```
+
+`matches` may accept just some of a key's records. It has to check the key as well, since it's also asked about other keys that have the same tag.
 
 ## Your part
 The index can't see your records, so it can't check these.

@@ -165,6 +165,38 @@ pub fn HashIndex.insert_all<Position: Number, E>(
   positions: [Position],
   hash_of: fn(Position) -> u64 fails E,
 ) fails E {
+  spec room = (old self).capacity()
+  spec needed = (old self).size() + positions.size
+
+  // It grows only if the live entries need the room, and to the smallest capacity that has it.
+  claim if succeeds and needed > room {
+    needed <= @capacity() < 2 * needed
+  } else {
+    @capacity() == room
+  }
+
+  // Growing clears the markers, and so does a batch that wouldn't fit beside them.
+  claim if succeeds
+      and (needed > room or 13 * (needed + (old self).deletion_markers()) > 14 * room) {
+    @deletion_markers() == 0
+  }
+
+  // Any other batch needs no hash, and so can't fail.
+  claim if needed <= room and 13 * (needed + (old self).deletion_markers()) <= 14 * room {
+    succeeds
+  }
+
+  // It goes in whole or not at all.
+  claim if succeeds { @size() == needed } else { identical(self, old self) }
+  claim if succeeds and (old self).agrees_with(hash_of) {
+    every other: u64 {
+      every at: Position {
+        @count(other, at)
+          == (old self).count(other, at) + if other == hash { positions.count_of(at) } else { 0 }
+      }
+    }
+  }
+
   // Room is made for the whole batch first, since nothing after that can fail.
   if @upkeep(positions.size) is some(upkeep) {
     groups = sizing.groups_for(@size() + positions.size)

@@ -44,10 +44,22 @@ pub fn Slots.rebuild<Position: Number, E>(
   hash_of: fn(Position) -> u64 fails E,
 ) fails E {
   require groups.is_power_of_two(), groups > @groups()
+  claim if succeeds {
+    @groups() == groups and @live == old @live and @markers == 0
+  } else {
+    identical(self, old self)
+  }
+
+  claim if succeeds and (old self).is_sound() { @is_sound() and @only_full_groups_overflow() }
+  claim if (old self).agrees_with(hash_of) { @has_same_entries(old self) }
 
   var entries = @live_entries()
   entries.sort_by(entry => entry.position)
+  prove every entry in entries { @count(:copy_of(entry)) > 0 }
   hashes = read_hashes(entries, hash_of)
+  prove if @agrees_with(hash_of) {
+    every at, entry in entries { hashes[at] == entry.hash }
+  }
 
   var larger = Slots<Position>.new(groups)
   larger.place_hashed(entries, hashes)
@@ -56,10 +68,30 @@ pub fn Slots.rebuild<Position: Number, E>(
 }
 
 fn Slots.live_entries(self) -> List<Entry<Position>> {
+  claim every kind: Kind<Position> { kind is :marker or count_among(result, kind) == @count(kind) }
+
   var entries = List<Entry<Position>>()
   entries.reserve_exact(@live)
   for group in reverse 0..@groups() {
-    for lane in live_lanes(@tags[group]) { entries.push(@entries[group][lane]) }
+    invariant every kind: Kind<Position> {
+      kind is :marker or count_among(entries, kind) == count_from(@tags, @entries, group, kind)
+    }
+
+    proof live_lanes_have_every_entry(self, group)
+    for lane in live_lanes(@tags[group]) {
+      invariant every left in 0..group_size {
+        if _rest.includes(left) { @tags[group][left] < deleted }
+      }
+
+      invariant every kind: Kind<Position> {
+        kind is :marker
+          or count_among(entries, kind) + @count_lanes(group, _rest, kind)
+            == count_from(@tags, @entries, group, kind)
+      }
+
+      entries.push(@entries[group][lane])
+      proof one_lane_fewer(self, group, lane)
+    }
   }
 
   entries
@@ -292,15 +324,23 @@ fn Slots.place_hashed(edit self, entries: [Entry<Position>], hashes: [u64]) {
   var stops = Map<u64, Probe>()
   for at, entry in entries {
     invariant @has_taken_in(old self, at)
+    invariant every hash, stop in stops {
+      stop.group < @groups()
+        and stop.stride < @groups()
+        and can_resume(@tags, @overflows, hash, stop)
+    }
+
     invariant if is_agreed {
       every other: Entry<Position> {
         @count(:copy_of(other)) == (old self).count(:copy_of(other)) + entries[..at].count_of(other)
       }
     }
 
+    spec before = self
     hash = hashes[at]
     var probe = stops.get(hash) else Probe(hash, @groups())
     _ = @place_from(edit probe, tag_of(hash), Entry(hash, entry.position))
+    proof filling_keeps_stops(before, self)
     if probe.stride >= long_path { stops[hash] = probe }
   }
 }

@@ -247,6 +247,13 @@ inline fn Slots.place_from(edit self, edit probe: Probe, tag: u8, entry: Entry<P
   require probe.group < @groups(), probe.stride < @groups()
   claim probe.group < @groups() and probe.stride < @groups()
   claim @groups() == (old self).groups() and @live == old @live and @markers == old @markers
+  claim if can_resume(old @tags, old @overflows, entry.hash, old probe)
+      and tag == tag_of(entry.hash) {
+    @has_placed(old self, entry, result) and can_resume(@tags, @overflows, entry.hash, probe)
+  }
+
+  claim if tag < deleted { @has_only_filled(old self) }
+  claim if (old self).is_sound() and result == deleted { @markers > 0 }
 
   proof path_has_room(self, entry.hash)
   (stop, lane) =
@@ -277,8 +284,14 @@ pub inline fn Slots.add(edit self, hash: u64, position: Position) {
 
 // Adds an entry for each position, in one trip along the hash's path. They all have to fit.
 pub fn Slots.add_all(edit self, hash: u64, positions: [Position]) {
+  claim @has_added_all(old self, hash, positions)
+
   var probe = Probe(hash, @groups())
-  for position in positions {
+  for at, position in positions {
+    invariant probe.group < @groups() and probe.stride < @groups()
+    invariant can_resume(@tags, @overflows, hash, probe)
+    invariant @has_added_all(old self, hash, positions[..at])
+
     @count_entry(@place_from(edit probe, tag_of(hash), Entry(hash, position)))
   }
 }

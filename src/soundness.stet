@@ -241,6 +241,30 @@ pub spec fn Slots.has_added(self, before: Slots<Position>, entry: Entry<Position
     and if before.is_sound() { @is_sound() }
 }
 
+pub spec fn Slots.has_added_all(
+  self,
+  before: Slots<Position>,
+  hash: u64,
+  positions: [Position],
+) -> Bool {
+  @groups() == before.groups()
+    and @live == before.live + positions.size
+    and @markers <= before.markers
+    and (every entry: Entry<Position> {
+      @count(:copy_of(entry)) - before.count(:copy_of(entry))
+        == if entry.hash == hash { positions.count_of(entry.position) } else { 0 }
+    })
+    and if before.is_sound() { @is_sound() }
+}
+
+// No group has stopped being full or lost an overflow, so a search for room can resume wherever it
+// could before.
+spec fn Slots.has_only_filled(self, before: Slots<Position>) -> Bool {
+  only_gained(before.overflows, @overflows) and every group in 0..@groups() {
+    if is_full(before.tags[group]) { is_full(@tags[group]) }
+  }
+}
+
 pub spec fn Slots.has_removed(self, before: Slots<Position>, entry: Entry<Position>) -> Bool {
   @groups() == before.groups()
     and @live == before.live - 1

@@ -10,6 +10,14 @@ spec fn Leftovers.count(self, kind: Kind<Position>) -> Int {
   }
 }
 
+spec fn count_among<Position: Number>(entries: [Entry<Position>], kind: Kind<Position>) -> Int {
+  match kind {
+    :marker => 0
+    :entry => entries.size
+    :copy_of(entry) => entries.count_of(entry)
+  }
+}
+
 spec fn are_labeled<Position: Number>(strays: [Stray<Position>], groups: Int) -> Bool {
   every stray in strays {
     stray.tag == tag_of(stray.entry.hash) and stray.start().is_on_path(stray.entry.hash, groups)
@@ -93,6 +101,15 @@ proof fn one_lane_fewer<Position: Number>(slots: Slots<Position>, group: Int, la
       at => more.includes(at) and kind.includes(slots.tags[group][at], slots.entries[group][at]),
       at => fewer.includes(at) and kind.includes(slots.tags[group][at], slots.entries[group][at]),
     )
+  }
+}
+
+proof fn live_lanes_have_every_entry<Position: Number>(slots: Slots<Position>, group: Int) {
+  require 0 <= group < slots.groups()
+  claim every kind: Kind<Position> {
+    kind is :marker
+      or slots.count_lanes(group, live_lanes(slots.tags[group]), kind)
+        == count_in(slots.tags[group], slots.entries[group], kind)
   }
 }
 

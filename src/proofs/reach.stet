@@ -64,3 +64,14 @@ spec fn Slots.group_with_room(self, first: Int) -> Int {
   prove count_in(@tags[first], @entries[first], :entry) == group_size
   @group_with_room(first + 1)
 }
+
+proof fn filling_keeps_stops<Position: Number>(before: Slots<Position>, after: Slots<Position>) {
+  require after.has_only_filled(before)
+  claim every hash: u64 {
+    every probe: Probe {
+      if can_resume(before.tags, before.overflows, hash, probe) {
+        can_resume(after.tags, after.overflows, hash, probe)
+      }
+    }
+  }
+}

@@ -12,9 +12,14 @@
 
 pub module
 
+part src/proofs/hashindex
+
 import ./src/group { deleted, group_size, tag_of }
 import ./src/sizing { Upkeep }
-import ./src/slots { Entry, Slot, Slots, counts_match, entries_can_be_reached, slot_is_counted }
+import ./src/slots {
+  Entry, Slot, Slots, counts_match, entries_can_be_reached, lone_entry_is_listed_once,
+  slot_is_counted,
+}
 
 // A slot takes two bytes more than a Position. Use Int for positions that don't fit in a u32.
 pub type HashIndex<Position: Number = u32> { slots: Slots<Position> }
@@ -79,7 +84,13 @@ pub fn HashIndex.find_all<Position: Number, E>(
   hash: u64,
   matches: fn(Position) -> Bool fails E,
 ) -> List<Position> fails E {
-  @slots.sorted_positions(@slots.find_all(hash, matches))
+  claim if succeeds { @is_listing(result, hash, matches) }
+  claim if succeeds { result.size == @count_matches(hash, matches) }
+
+  found = @slots.find_all(hash, matches)
+  positions = @slots.sorted_positions(found)
+  proof matching_slots_give_listing(self, found, positions, hash, matches)
+  positions
 }
 
 // Returns how many positions `find_all` would, without allocating.
@@ -88,6 +99,7 @@ pub fn HashIndex.count_all<Position: Number, E>(
   hash: u64,
   matches: fn(Position) -> Bool fails E,
 ) -> Size fails E {
+  claim if succeeds { result == @count_matches(hash, matches) }
   claim never allocates
 
   @slots.count_all(hash, matches)
@@ -241,9 +253,37 @@ pub fn HashIndex.remove_all<Position: Number, E>(
   hash: u64,
   matches: fn(Position) -> Bool fails E,
 ) -> List<Position> fails E {
+  claim @capacity() == (old self).capacity()
+  claim if succeeds { (old self).is_listing(result, hash, matches) }
+  claim if succeeds { result.size == (old self).count_matches(hash, matches) }
+
+  // It takes every match or none.
+  claim if succeeds {
+    @size() == (old self).size() - result.size
+  } else {
+    identical(self, old self)
+  }
+
+  // The positions that it returns lose their entries, and the rest keep theirs.
+  claim if succeeds {
+    every its_hash: u64 {
+      every at: Position {
+        if not result.has(at) {
+          @count(its_hash, at) == (old self).count(its_hash, at)
+        } else if (old self).has_once(its_hash, at) {
+          not @has(its_hash, at)
+        } else {
+          @count(its_hash, at) <= (old self).count(its_hash, at)
+        }
+      }
+    }
+  }
+
   // Nothing changes until every record has been compared.
   found = @slots.find_all(hash, matches)
   positions = @slots.sorted_positions(found)
+  proof matching_slots_give_listing(self, found, positions, hash, matches)
+  proof slots_hold_their_positions(self, found, positions)
   @slots.erase_all(found)
   positions
 }
@@ -455,6 +495,11 @@ pub spec fn HashIndex.has_only(self, hash: u64, position: Position) -> Bool {
   @has(hash, position) and every other: u64 { other == hash or not @has(other, position) }
 }
 
+// The position has just one entry, which is under this hash.
+pub spec fn HashIndex.has_once(self, hash: u64, position: Position) -> Bool {
+  @has_only(hash, position) and @count(hash, position) == 1
+}
+
 // For every entry, `hash_of` either fails or gives the hash that it was added under.
 pub spec fn HashIndex.agrees_with<Position: Number, E>(
   self,
@@ -496,6 +541,35 @@ pub spec fn HashIndex.is_answer<Position: Number, E>(
       if @has(hash, position) { matches(position) returns false }
     }
   }
+}
+
+// What a listing may return: only matches that are indexed under the hash's tag, in order, and
+// every one that's indexed under the hash itself. A position that has one entry isn't repeated.
+pub spec fn HashIndex.is_listing<Position: Number, E>(
+  self,
+  positions: [Position],
+  hash: u64,
+  matches: fn(Position) -> Bool fails E,
+) -> Bool {
+  positions.is_sorted()
+    and (every at in positions { matches(at) returns true and @has_under_tag(hash, at) })
+    and (every at: Position {
+      if @has(hash, at) and matches(at) returns true { positions.has(at) }
+    })
+    and every its_hash: u64 {
+      every at: Position {
+        if @has_once(its_hash, at) { positions.count_of(at) <= 1 }
+      }
+    }
+}
+
+// How many of the entries that a search for this hash comes to are matches.
+pub spec fn HashIndex.count_matches<Position: Number, E>(
+  self,
+  hash: u64,
+  matches: fn(Position) -> Bool fails E,
+) -> Int {
+  @slots.count_matches(hash, matches)
 }
 
 pub spec fn HashIndex.has_same_entries(self, other: HashIndex<Position>) -> Bool {

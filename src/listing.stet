@@ -4,29 +4,48 @@ part of slots
 
 // The slots that a lookup would compare if it found nothing, in the same order. `lanes` has those
 // that are left in the probe's group.
-type Candidates { tags: [Group], overflows: [Overflow], tag: u8, probe: Probe, lanes: Lanes }
+type Candidates { tags: [Group], overflows: [Overflow], hash: u64, probe: Probe, lanes: Lanes }
   where tags.size.is_power_of_two()
     and overflows.size == tags.size
     and probe.group < tags.size
     and probe.stride < tags.size
 
 inline fn Slots.candidates(self, hash: u64) -> Candidates {
-  (probe, tag) = (Probe(hash, @groups()), tag_of(hash))
-  lanes = lanes_with(@tags[probe.group], tag)
-  Candidates { tags: @tags, overflows: @overflows, tag, probe, lanes }
+  claim result.walks(self, hash)
+  claim every group in 0..@groups() {
+    every lane in 0..group_size {
+      result.includes(group, lane) == @is_candidate(group, lane, hash)
+    }
+  }
+
+  probe = Probe(hash, @groups())
+  lanes = lanes_with(@tags[probe.group], tag_of(hash))
+  proof reach_follows_strides(@overflows, hash)
+  Candidates { tags: @tags, overflows: @overflows, hash, probe, lanes }
 }
 
 Candidates is Iterator {
   inline fn next(edit self) -> Slot? {
+    claim identical(@tags, old @tags)
+      and identical(@overflows, old @overflows)
+      and @hash == old @hash
     claim if result is some(slot) { slot.group < @tags.size }
+    claim if (old self).is_on_path() { @is_on_path() and @has_given(old self, result) }
 
+    proof reach_follows_strides(@overflows, @hash)
     loop {
+      invariant identical(@tags, old @tags) and identical(@overflows, old @overflows)
+      invariant @hash == old @hash
+      invariant if (old self).is_on_path() { @is_on_path() and @has_same_slots(old self) }
+      decreases @tags.size - @probe.stride
+
       if @lanes.next() is some(lane) { return Slot { group: @probe.group, lane } }
 
       // Overflows can outlast their entries, so every group might have this tag.
-      if not @overflows[@probe.group].has(@tag) or @probe.stride + 1 == @tags.size { return none }
+      tag = tag_of(@hash)
+      if not @overflows[@probe.group].has(tag) or @probe.stride + 1 == @tags.size { return none }
       @probe.advance(@tags.size)
-      @lanes = lanes_with(@tags[@probe.group], @tag)
+      @lanes = lanes_with(@tags[@probe.group], tag)
     }
   }
 }
@@ -38,9 +57,34 @@ pub fn Slots.find_all<Position: Number, E>(
   matches: fn(Position) -> Bool fails E,
 ) -> List<Slot> fails E {
   claim if succeeds { result.all(slot => slot.group < @groups()) }
+  claim if succeeds { @lists_matches(result, hash, matches) }
+  claim if succeeds { result.size == @count_matches(hash, matches) }
+
+  // It goes no further than a lookup, and compares no record twice.
+  claim before Slots.compare(_, slot, _, _) { reaches(@overflows, hash, slot.group) }
+  claim every slot: Slot { Slots.compare(_, slot, _, _).calls.size <= 1 }
 
   var found = List<Slot>()
   for slot in @candidates(hash) {
+    invariant _rest.walks(self, hash)
+    invariant found.all(kept => kept.group < @groups() and not _rest.has_slot(kept))
+    invariant are_distinct(found)
+    invariant every kept in found { @is_match(kept.group, kept.lane, hash, matches) }
+    invariant every other: Slot {
+      if @is_match(other.group, other.lane, hash, matches) {
+        _rest.has_slot(other) or found.has(other)
+      }
+    }
+
+    invariant found.size + @count_left(_rest, matches) == @count_matches(hash, matches)
+    invariant every other: Slot {
+      Slots.compare(_, other, _, _).calls.size <= Int(not _rest.has_slot(other))
+    }
+
+    decreases @count_left(_rest, _ => true)
+
+    proof one_candidate_fewer(self, slot, matches)
+    proof one_candidate_fewer(self, slot, _ => true)
     if @compare(slot, hash, matches) { found.push(slot) }
   }
 
@@ -52,8 +96,22 @@ pub fn Slots.count_all<Position: Number, E>(
   hash: u64,
   matches: fn(Position) -> Bool fails E,
 ) -> Size fails E {
+  claim if succeeds { result == @count_matches(hash, matches) }
+  claim before Slots.compare(_, slot, _, _) { reaches(@overflows, hash, slot.group) }
+  claim every slot: Slot { Slots.compare(_, slot, _, _).calls.size <= 1 }
+
   var count: Size = 0
   for slot in @candidates(hash) {
+    invariant _rest.walks(self, hash)
+    invariant count + @count_left(_rest, matches) == @count_matches(hash, matches)
+    invariant every other: Slot {
+      Slots.compare(_, other, _, _).calls.size <= Int(not _rest.has_slot(other))
+    }
+
+    decreases @count_left(_rest, _ => true)
+
+    proof one_candidate_fewer(self, slot, matches)
+    proof one_candidate_fewer(self, slot, _ => true)
     if @compare(slot, hash, matches) { count += 1 }
   }
 
@@ -62,6 +120,7 @@ pub fn Slots.count_all<Position: Number, E>(
 
 pub fn Slots.sorted_positions(self, found: [Slot]) -> List<Position> {
   require found.all(slot => slot.group < @groups())
+  claim @has_positions(found, result)
 
   var positions = found.map(slot => @position(slot))
   positions.sort()
@@ -69,7 +128,19 @@ pub fn Slots.sorted_positions(self, found: [Slot]) -> List<Position> {
 }
 
 pub fn Slots.erase_all(edit self, found: [Slot]) {
-  require found.all(slot => slot.group < @groups())
+  spec are_entries = are_distinct(found) and every slot in found { (old self).is_live(slot) }
 
-  for slot in found { @erase(slot) }
+  require found.all(slot => slot.group < @groups())
+  claim @groups() == (old self).groups()
+  claim if are_entries { @has_removed_all(old self, found) }
+
+  for at, slot in found {
+    invariant @groups() == (old self).groups() and identical(@entries, old @entries)
+    invariant if are_entries {
+      @has_removed_all(old self, found[..at])
+        and every later in at..found.size { @is_live(found[later]) }
+    }
+
+    @erase(slot)
+  }
 }

@@ -16,6 +16,7 @@ part walking
 part proofs/cleaning
 part proofs/counts
 part proofs/doubling
+part proofs/listing
 part proofs/reach
 
 import ./group {
@@ -24,7 +25,7 @@ import ./group {
 }
 import ./path {
   Clue, Probe, Turns, clue_fits, goes_to_upper_half, group_at, has_turn, is_displaced, is_too_far,
-  later_turns, probe_leaves_true_clue, retrace, retrace_doubled, scattered,
+  later_turns, no_group_comes_twice, probe_leaves_true_clue, retrace, retrace_doubled, scattered,
   scattering_undoes_itself, split_leaves_true_clue, strides_to,
 }
 

@@ -70,6 +70,73 @@ spec fn Slots.rejects<Position: Number, E>(
   }
 }
 
+// A search for this hash that finds nothing compares this slot's record.
+spec fn Slots.is_candidate(self, group: Int, lane: Int, hash: u64) -> Bool {
+  0 <= group < @groups()
+    and 0 <= lane < group_size
+    and @tags[group][lane] == tag_of(hash)
+    and reaches(@overflows, hash, group)
+}
+
+spec fn Slots.accepts<Position: Number, E>(
+  self,
+  group: Int,
+  lane: Int,
+  matches: fn(Position) -> Bool fails E,
+) -> Bool {
+  0 <= group < @groups()
+    and 0 <= lane < group_size
+    and matches(@entries[group][lane].position) returns true
+}
+
+spec fn Slots.is_match<Position: Number, E>(
+  self,
+  group: Int,
+  lane: Int,
+  hash: u64,
+  matches: fn(Position) -> Bool fails E,
+) -> Bool {
+  @is_candidate(group, lane, hash) and @accepts(group, lane, matches)
+}
+
+pub spec fn Slots.count_matches<Position: Number, E>(
+  self,
+  hash: u64,
+  matches: fn(Position) -> Bool fails E,
+) -> Int {
+  range_list(0, group_size * @groups())
+    .count(number => @is_match(number / group_size, number % group_size, hash, matches))
+}
+
+// The list has each slot that's a match once, and no other.
+pub spec fn Slots.lists_matches<Position: Number, E>(
+  self,
+  found: [Slot],
+  hash: u64,
+  matches: fn(Position) -> Bool fails E,
+) -> Bool {
+  are_distinct(found) and every slot: Slot {
+    found.has(slot) == @is_match(slot.group, slot.lane, hash, matches)
+  }
+}
+
+// These are the slots' positions, in ascending order.
+pub spec fn Slots.has_positions(self, found: [Slot], positions: [Position]) -> Bool {
+  positions.is_sorted() and positions.size == found.size and every at: Position {
+    positions.count_of(at) == found.count(slot => @holds(slot, at))
+  }
+}
+
+pub spec fn Slots.holds(self, slot: Slot, position: Position) -> Bool {
+  slot.group < @groups() and @entry(slot).position == position
+}
+
+spec fn are_distinct(found: [Slot]) -> Bool {
+  every later in 0..found.size {
+    every earlier in 0..later { found[earlier] != found[later] }
+  }
+}
+
 spec fn only_gained(before: [Overflow], after: [Overflow]) -> Bool {
   after.size == before.size and every group in 0..before.size {
     every tag: u8 {
@@ -271,6 +338,21 @@ pub spec fn Slots.has_removed(self, before: Slots<Position>, entry: Entry<Positi
     and @markers <= before.markers + 1
     and before.has_one_more(self, entry)
     and if before.is_sound() { @is_sound() }
+}
+
+pub spec fn Slots.has_removed_all(self, before: Slots<Position>, found: [Slot]) -> Bool {
+  @groups() == before.groups()
+    and @live == before.live - found.size
+    and @markers <= before.markers + found.size
+    and (every entry: Entry<Position> {
+      @count(:copy_of(entry)) == before.count(:copy_of(entry)) - before.count_held(found, entry)
+    })
+    and if before.is_sound() { @is_sound() }
+}
+
+// How many of these slots hold the entry.
+pub spec fn Slots.count_held(self, found: [Slot], entry: Entry<Position>) -> Int {
+  found.count(slot => @is_live(slot) and @entry(slot) == entry)
 }
 
 pub spec fn Slots.has_same_entries(self, before: Slots<Position>) -> Bool {

@@ -68,6 +68,19 @@ proof fn mask_undoes_sum(a: Size, b: Size, n: Size) {
   claim (((a + b) & (n - 1)) - b) & (n - 1) == a by bits
 }
 
+// A lap has only as many strides as there are groups, and it comes to them all.
+pub proof fn no_group_comes_twice(hash: u64, strides: Int, groups: Size) {
+  require groups.is_power_of_two(), 0 <= strides < groups
+  claim strides_to(hash, group_at(hash, strides, groups), groups) == strides
+
+  pigeonhole_in_range(range_list(0, groups), group => place_in_lap(hash, group, groups), 0, groups)
+}
+
+// This is `strides_to` with an answer for any input, as a lemma's closure needs.
+spec fn place_in_lap(hash: u64, group: Int, groups: Size) -> Int {
+  if groups.is_power_of_two() and 0 <= group < groups { strides_to(hash, group, groups) } else { 0 }
+}
+
 // In a table of 2^width groups. The answer for a table of half that size either lands on the group,
 // or half a table away from it, and in that case its mirror image lands on the group.
 spec fn strides_between(home: Int, group: Int, width: Int) -> Int {

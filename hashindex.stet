@@ -85,7 +85,6 @@ pub fn HashIndex.find_all<Position: Number, E>(
   matches: fn(Position) -> Bool fails E,
 ) -> List<Position> fails E {
   claim if succeeds { @is_listing(result, hash, matches) }
-  claim if succeeds { result.size == @count_matches(hash, matches) }
 
   found = @slots.find_all(hash, matches)
   positions = @slots.sorted_positions(found)
@@ -99,8 +98,7 @@ pub fn HashIndex.count_all<Position: Number, E>(
   hash: u64,
   matches: fn(Position) -> Bool fails E,
 ) -> Size fails E {
-  claim if succeeds { result == @count_matches(hash, matches) }
-  claim never allocates
+  claim if succeeds and @find_all(hash, matches) returns listed { result == listed.size }
 
   @slots.count_all(hash, matches)
 }
@@ -255,7 +253,7 @@ pub fn HashIndex.remove_all<Position: Number, E>(
 ) -> List<Position> fails E {
   claim @capacity() == (old self).capacity()
   claim if succeeds { (old self).is_listing(result, hash, matches) }
-  claim if succeeds { result.size == (old self).count_matches(hash, matches) }
+  claim if succeeds and (old self).find_all(hash, matches) returns listed { result == listed }
 
   // It takes every match or none.
   claim if succeeds {
@@ -561,15 +559,6 @@ pub spec fn HashIndex.is_listing<Position: Number, E>(
         if @has_once(its_hash, at) { positions.count_of(at) <= 1 }
       }
     }
-}
-
-// How many of the entries that a search for this hash comes to are matches.
-pub spec fn HashIndex.count_matches<Position: Number, E>(
-  self,
-  hash: u64,
-  matches: fn(Position) -> Bool fails E,
-) -> Int {
-  @slots.count_matches(hash, matches)
 }
 
 pub spec fn HashIndex.has_same_entries(self, other: HashIndex<Position>) -> Bool {

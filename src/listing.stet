@@ -29,13 +29,13 @@ Candidates is Iterator {
     claim identical(@tags, old @tags)
       and identical(@overflows, old @overflows)
       and @hash == old @hash
-    claim if result is some(slot) { slot.group < @tags.size }
+    claim if result is some(slot) { slot.group < @tags.size and @limit() < (old self).limit() }
     claim if (old self).is_on_path() { @is_on_path() and @has_given(old self, result) }
 
     proof reach_follows_strides(@overflows, @hash)
     loop {
       invariant identical(@tags, old @tags) and identical(@overflows, old @overflows)
-      invariant @hash == old @hash
+      invariant @hash == old @hash and @limit() <= (old self).limit()
       invariant if (old self).is_on_path() { @is_on_path() and @has_same_slots(old self) }
       decreases @tags.size - @probe.stride
 
@@ -58,7 +58,6 @@ pub fn Slots.find_all<Position: Number, E>(
 ) -> List<Slot> fails E {
   claim if succeeds { result.all(slot => slot.group < @groups()) }
   claim if succeeds { @lists_matches(result, hash, matches) }
-  claim if succeeds { result.size == @count_matches(hash, matches) }
 
   // It goes no further than a lookup, and compares no record twice.
   claim before Slots.compare(_, slot, _, _) { reaches(@overflows, hash, slot.group) }
@@ -69,22 +68,17 @@ pub fn Slots.find_all<Position: Number, E>(
     invariant _rest.walks(self, hash)
     invariant found.all(kept => kept.group < @groups() and not _rest.has_slot(kept))
     invariant are_distinct(found)
-    invariant every kept in found { @is_match(kept.group, kept.lane, hash, matches) }
+    invariant every kept in found { @is_match(kept, hash, matches) }
     invariant every other: Slot {
-      if @is_match(other.group, other.lane, hash, matches) {
-        _rest.has_slot(other) or found.has(other)
-      }
+      if @is_match(other, hash, matches) { _rest.has_slot(other) or found.has(other) }
     }
 
-    invariant found.size + @count_left(_rest, matches) == @count_matches(hash, matches)
     invariant every other: Slot {
       Slots.compare(_, other, _, _).calls.size <= Int(not _rest.has_slot(other))
     }
 
-    decreases @count_left(_rest, _ => true)
+    decreases _rest.limit()
 
-    proof one_candidate_fewer(self, slot, matches)
-    proof one_candidate_fewer(self, slot, _ => true)
     if @compare(slot, hash, matches) { found.push(slot) }
   }
 
@@ -96,22 +90,25 @@ pub fn Slots.count_all<Position: Number, E>(
   hash: u64,
   matches: fn(Position) -> Bool fails E,
 ) -> Size fails E {
-  claim if succeeds { result == @count_matches(hash, matches) }
+  claim if succeeds and @find_all(hash, matches) returns found { result == found.size }
   claim before Slots.compare(_, slot, _, _) { reaches(@overflows, hash, slot.group) }
   claim every slot: Slot { Slots.compare(_, slot, _, _).calls.size <= 1 }
 
   var count: Size = 0
   for slot in @candidates(hash) {
     invariant _rest.walks(self, hash)
-    invariant count + @count_left(_rest, matches) == @count_matches(hash, matches)
+    invariant count + _rest.limit() <= group_size * @groups()
+    invariant if @find_all(hash, matches) returns found {
+      count + found.count(other => _rest.has_slot(other)) == found.size
+    }
+
     invariant every other: Slot {
       Slots.compare(_, other, _, _).calls.size <= Int(not _rest.has_slot(other))
     }
 
-    decreases @count_left(_rest, _ => true)
+    decreases _rest.limit()
 
-    proof one_candidate_fewer(self, slot, matches)
-    proof one_candidate_fewer(self, slot, _ => true)
+    proof if @find_all(hash, matches) returns found { one_candidate_fewer(found, slot) }
     if @compare(slot, hash, matches) { count += 1 }
   }
 

@@ -78,34 +78,13 @@ spec fn Slots.is_candidate(self, group: Int, lane: Int, hash: u64) -> Bool {
     and reaches(@overflows, hash, group)
 }
 
-spec fn Slots.accepts<Position: Number, E>(
-  self,
-  group: Int,
-  lane: Int,
-  matches: fn(Position) -> Bool fails E,
-) -> Bool {
-  0 <= group < @groups()
-    and 0 <= lane < group_size
-    and matches(@entries[group][lane].position) returns true
-}
-
 spec fn Slots.is_match<Position: Number, E>(
   self,
-  group: Int,
-  lane: Int,
+  slot: Slot,
   hash: u64,
   matches: fn(Position) -> Bool fails E,
 ) -> Bool {
-  @is_candidate(group, lane, hash) and @accepts(group, lane, matches)
-}
-
-pub spec fn Slots.count_matches<Position: Number, E>(
-  self,
-  hash: u64,
-  matches: fn(Position) -> Bool fails E,
-) -> Int {
-  range_list(0, group_size * @groups())
-    .count(number => @is_match(number / group_size, number % group_size, hash, matches))
+  @is_candidate(slot.group, slot.lane, hash) and matches(@entry(slot).position) returns true
 }
 
 // The list has each slot that's a match once, and no other.
@@ -115,9 +94,7 @@ pub spec fn Slots.lists_matches<Position: Number, E>(
   hash: u64,
   matches: fn(Position) -> Bool fails E,
 ) -> Bool {
-  are_distinct(found) and every slot: Slot {
-    found.has(slot) == @is_match(slot.group, slot.lane, hash, matches)
-  }
+  are_distinct(found) and every slot: Slot { found.has(slot) == @is_match(slot, hash, matches) }
 }
 
 // These are the slots' positions, in ascending order.

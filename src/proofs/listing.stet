@@ -51,49 +51,23 @@ spec fn Candidates.has_given(self, before: Candidates, given: Slot?) -> Bool {
   }
 }
 
-// How many of the slots that are still to come have a position that matches.
-spec fn Slots.count_left<Position: Number, E>(
-  self,
-  rest: Candidates,
-  matches: fn(Position) -> Bool fails E,
-) -> Int {
-  opaque
-
-  claim 0 <= result <= group_size * @groups()
-  claim if every group in 0..@groups() {
-    every lane in 0..group_size { not rest.includes(group, lane) }
-  } {
-    result == 0
-  }
-
-  range_list(0, group_size * @groups()).count(
-    number => rest.includes(number / group_size, number % group_size)
-      and @accepts(number / group_size, number % group_size, matches)
-  )
+// No more slots than this are still to come.
+spec fn Candidates.limit(self) -> Int {
+  group_size * (@tags.size - 1 - @probe.stride) + @lanes.size()
 }
 
-proof fn one_candidate_fewer<Position: Number, E>(
-  slots: Slots<Position>,
-  slot: Slot,
-  matches: fn(Position) -> Bool fails E,
-) {
-  require slot.group < slots.groups()
+proof fn one_candidate_fewer(found: [Slot], slot: Slot) {
   claim every more: Candidates {
     every fewer: Candidates {
-      if fewer.tags.size == slots.groups() and fewer.has_given(more, slot) {
-        slots.count_left(more, matches) - slots.count_left(fewer, matches)
-          == Int(slots.accepts(slot.group, slot.lane, matches))
+      if are_distinct(found) and fewer.tags.size == more.tags.size and fewer.has_given(more, slot) {
+        found.count(other => more.has_slot(other)) - found.count(other => fewer.has_slot(other))
+          == Int(found.has(slot))
       }
     }
   } by {
-    count_differs_at(
-      range_list(0, group_size * slots.groups()),
-      group_size * slot.group + slot.lane,
-      number => more.includes(number / group_size, number % group_size)
-        and slots.accepts(number / group_size, number % group_size, matches),
-      number => fewer.includes(number / group_size, number % group_size)
-        and slots.accepts(number / group_size, number % group_size, matches),
-    )
+    if found.find(slot) is some(at) {
+      count_differs_at(found, at, other => more.has_slot(other), other => fewer.has_slot(other))
+    }
   }
 }
 

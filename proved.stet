@@ -3,6 +3,7 @@
 
 import ./hashindex { HashIndex, count_covers_every_entry }
 import ./src/group { tag_of }
+import ./src/slots { Slots }
 
 // A key brings its own hash, so the proofs cover every hash function, however poor.
 pub data Key { name: Int, hash: u64 }
@@ -141,6 +142,104 @@ pub fn IndexedList.walk(self) {
   @index.each(at => { _ = @keys[at] })
 }
 
+// A list whose records may share a key. One that has been removed leaves a gap. Its closures panic
+// in the same cases, and also if they're given a gap.
+pub type SharedList { keys: List<Key?>, index: HashIndex<Int> }
+  // Each record has one entry, and there are no others.
+  claim every hash: u64 {
+    every at: Int {
+      @index.count(hash, at) == Int(@key_at(at) is some(key) and key.hash == hash)
+    }
+  }
+
+pub spec fn SharedList.key_at(self, at: Int) -> Key? {
+  if 0 <= at < @keys.size { @keys[at] } else { none }
+}
+
+pub fn SharedList.new(capacity: Size) -> SharedList {
+  claim never panics
+  claim terminates
+
+  SharedList { keys: [], index: HashIndex<Int>.new(capacity) }
+}
+
+// It lists what a search of the whole list would. `wanted` says which of a key's records to accept,
+// and those beyond its end can't be read.
+pub fn SharedList.find_all(self, key: Key, wanted: [Bool]) -> List<Int> {
+  claim if succeeds { result.is_sorted() }
+  claim if succeeds {
+    every at: Int {
+      result.count_of(at) == Int(@key_at(at) == key and wanted.get(at) == true)
+    }
+  }
+
+  claim never panics
+  claim terminates
+
+  proof count_covers_every_entry(@index)
+  @index.find_all(key.hash, at => is_wanted(@keys, at, key, wanted))
+}
+
+pub fn SharedList.count(self, key: Key, wanted: [Bool]) -> Size {
+  claim never allocates
+  claim never panics
+  claim terminates
+
+  proof count_covers_every_entry(@index)
+  @index.count_all(key.hash, at => is_wanted(@keys, at, key, wanted))
+}
+
+// The list's claim holds however this ends, so every other record can still be found.
+pub fn SharedList.remove_all(edit self, key: Key, wanted: [Bool]) {
+  claim every at: Int {
+    is_taken = succeeds and (old self).key_at(at) == key and wanted.get(at) == true
+    @key_at(at) == if is_taken { none } else { (old self).key_at(at) }
+  }
+
+  claim never panics
+  claim terminates
+
+  proof count_covers_every_entry(@index)
+  gone = @index.remove_all(key.hash, at => is_wanted(@keys, at, key, wanted))
+  @keys = List.filled_by(@keys.size, at => if gone.has(at) { none } else { @keys[at] })
+}
+
+// The records are stored afterward, so reading one of them would panic. That the table has room for
+// them is left to `make_any_call`.
+pub fn SharedList.add_all(edit self, key: Key, count: Size, readable: [Bool]) {
+  claim every at: Int {
+    is_new = succeeds and old @keys.size <= at < old @keys.size + count
+    @key_at(at) == if is_new { key } else { (old self).key_at(at) }
+  }
+
+  claim never panics except [Slots.place_from, Slots.count_entry]
+  claim terminates
+
+  proof count_covers_every_entry(@index)
+  batch = List.filled_by(count, at => @keys.size + at)
+  @index.insert_all(key.hash, batch, at => read_shared_key(@keys, at, readable).hash)
+  proof run_has_each_once(batch, @keys.size)
+  @keys.grow_by(count, key)
+}
+
+proof fn run_has_each_once(run: [Int], first: Int) {
+  require every offset, at in run { at == first + offset }
+  decreases run.size
+  claim every at: Int { run.count_of(at) == Int(first <= at < first + run.size) }
+
+  if run.size > 0 { run_has_each_once(run[..run.size - 1], first) }
+}
+
+fn is_wanted(keys: [Key?], at: Int, key: Key, wanted: [Bool]) -> Bool {
+  is_same = is_same_key(keys[at] else panic("a gap was compared"), key)
+  (wanted.get(at) else fail Unreadable {}) and is_same
+}
+
+fn read_shared_key(keys: [Key?], at: Int, readable: [Bool]) -> Key {
+  key = keys[at] else panic("a gap was hashed")
+  if readable.get(at) == true { key } else { fail Unreadable {} }
+}
+
 fn read_key(keys: [Key], at: Int, readable: [Bool]) -> Key {
   key = keys[at]
   if readable.get(at) == true { key } else { fail Unreadable {} }
@@ -162,6 +261,10 @@ pub type Call =
   | find_or_reserve(u64, u32)
   | insert_new(u64, u32)
   | remove(u64)
+  | find_all(u64)
+  | count_all(u64)
+  | insert_all(u64, List<u32>)
+  | remove_all(u64)
   | move(u64, u32, u32)
   | swap(u64, u32, u64, u32)
   | remap
@@ -185,6 +288,10 @@ pub fn make_any_call(edit index: HashIndex<u32>, call: Call, answers: [Answers])
     )
     :insert_new(hash, position) => index.insert_new(hash, position, at => hash_for(answers, at))
     :remove(hash) => _ = index.remove(hash, at => is_match(answers, at))
+    :find_all(hash) => _ = index.find_all(hash, at => is_match(answers, at))
+    :count_all(hash) => _ = index.count_all(hash, at => is_match(answers, at))
+    :insert_all(hash, positions) => index.insert_all(hash, positions, at => hash_for(answers, at))
+    :remove_all(hash) => _ = index.remove_all(hash, at => is_match(answers, at))
     :move(hash, from, to) => index.move(hash, from, to)
     :swap(first_hash, first, second_hash, second) =>
       index.swap(first_hash, first, second_hash, second)

@@ -284,7 +284,7 @@ pub inline fn Slots.add(edit self, hash: u64, position: Position) {
 }
 
 // Adds an entry for each position, in one trip along the hash's path. They all have to fit.
-pub fn Slots.add_all(edit self, hash: u64, positions: [Position]) {
+pub inline fn Slots.add_all(edit self, hash: u64, positions: [Position]) {
   claim @has_added_all(old self, hash, positions)
 
   var probe = Probe(hash, @groups())
@@ -293,6 +293,7 @@ pub fn Slots.add_all(edit self, hash: u64, positions: [Position]) {
     invariant can_resume(@tags, @overflows, hash, probe)
     invariant @has_added_all(old self, hash, positions[..at])
 
+    prove if (old self).is_sound() { @is_sound() and @count(:entry) == old @live + at }
     @count_entry(@place_from(edit probe, tag_of(hash), Entry(hash, position)))
   }
 }

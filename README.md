@@ -95,12 +95,14 @@ fn main() {
 
 ## Your part
 The index can't see your records, so it can't check these.
-- Give each position at most one entry, and have `hash_of` return the hash that it was added under. If it can't read the record, have it fail, since a made-up hash loses that record. To change a key, remove its entry first. To look up by a second key, use a second index.
-- After `:reserved`, store the record before you use the index again, or give the reservation up with `remove(hash, at => at == new_position)`.
+- Give each position at most one entry, even within a batch, and have `hash_of` return the hash that it was added under. If it can't read the record, have it fail, since a made-up hash loses that record. To change a key, remove its entry first. To look up by a second key, use a second index.
+- After `:reserved`, store the record before you use the index again, or give the reservation up with `remove(hash, at => at == new_position)`. After `insert_new` or `insert_all`, store the records before you use it again too.
 - Use a hash whose low byte varies, since that's the tag. If strangers choose the keys, use `siphash` with a secret key. A poor hash makes the index slow, but not wrong.
 
 ## Size and speed
 The table doubles when you add an entry and live ones already take 13 of every 16 slots. If it's deletion markers that have brought it to 14 of 16, it cleans itself in the same memory. With a good hash, either one hashes only about one record in 50. It never shrinks.
+
+`insert_all` makes room for its whole batch first. If that takes more than one doubling, it hashes every record that's already indexed, and fills a second table.
 
 If a function that you give the call can fail, a cleaning gets all its hashes before it changes anything. That takes 16 bytes for each record that it hashes, until the call ends, and nothing for the other entries. Otherwise a cleaning allocates nothing.
 
@@ -120,7 +122,25 @@ Nanoseconds for each call, with names of 40 bytes, on one AMD EPYC core. To repe
 | hashindex, 10 million | 85 | 190 | 60 | 740 |
 | `Map<Text, u32>`, 10 million | 220 | 170 | 60 | 720 |
 
-The index of 10 million names takes 103 MB, where the Map's copies of them alone take 400 MB. It grows by extending its lists, and not by filling a second table.
+The index of 10 million names takes 103 MB, where the Map's copies of them alone take 400 MB. It doubles by extending its lists, and not by filling a second table.
+
+### On a crowded key
+The entries of one key lie along one path. The four `_all` calls go along it once, but so does each call on a single entry. Growing hashes nearly every record of a crowded key, and takes time in proportion to them. Cleaning hashes them too, but goes along the path again for each, so ten times as many records under a key take a hundred times as long. Any call that adds an entry can set off a cleaning, once removals have left enough markers.
+
+[bench/crowded.stet](bench/crowded.stet) measures a million records under ten keys, so 100,000 for each, on one core of a shared Intel Xeon.
+
+| | Milliseconds |
+|-|-:|
+| Loading them all, by ten calls of `insert_all` | 150 |
+| Loading them all, by `insert_new` | 14,000 |
+| `find_all` of one key | 3.5 |
+| `count_all` of one key | 2.3 |
+| `remove_all` of one key | 4.5 |
+| One `insert_new` | 0.02 |
+| One `find`, `remove` or `move` of a particular record, on average | 0.12 |
+| Cleaning the table | 12,500 |
+
+So to delete many records, repair the index with one `remap`, as the example does, and not with a `move` for each.
 
 ## What's proved, and what's tested
 Proved of every index, at any size and with any hashes:
@@ -129,9 +149,12 @@ Proved of every index, at any size and with any hashes:
 
 Proved of each call, in [hashindex.stet](hashindex.stet) and src/:
 - A lookup returns an indexed position that matches, or none only if no entry under that hash does. `remove` takes out one entry at that position, and keeps the rest.
-- A record is compared only when its tag is the hash's, and never beyond the first group whose overflow bits say that the tag hasn't passed it.
+- `find_all` returns only indexed positions that match, in ascending order, and leaves out none that's indexed under the hash. A position that has one entry is listed once at most. `count_all` is the size of that list.
+- `remove_all` returns that list too. Each position in it that had one entry now has none, the positions that aren't in it keep theirs, and the capacity stays.
+- A record is compared only when its tag is the hash's, and never beyond the first group whose overflow bits say that the tag hasn't passed it. The search of `find_all`, `count_all` and `remove_all` compares no entry twice.
 - Find-or-reserve adds an entry only if none under that hash matches, even by its shortcut. Otherwise it changes nothing.
 - A new index is the smallest that has the capacity you asked for. Adding an entry grows the table exactly when the live entries are at capacity. If markers fill it, it's cleaned at the same size.
+- `insert_all` gives each position of its batch one more entry. It grows the table only if the entries and the batch exceed the capacity, and then to the smallest that holds them. It leaves no marker if it grows, or if the batch wouldn't fit beside the markers, and otherwise it can't fail.
 - The steps of a cleaning that change the table allocate nothing, apart from what `hash_of` does. Nor does the rest of `clean_up`, if `hash_of` can't fail.
 - Growing and cleaning leave no marker when they succeed. They keep every entry, if each call of `hash_of` either fails or returns the hash that the entry was added under.
 - `move` and `swap` change just the entries that you name, if each position is indexed only under the hash that you give. They fail for a position that has no entry.
@@ -141,21 +164,23 @@ Proved of each call, in [hashindex.stet](hashindex.stet) and src/:
 Proved of calls together, in [proved.stet](proved.stet):
 - For a list that's kept with an index of Int positions, through any additions, removals, swaps and cleanings, a lookup gives the same answer as a search of the whole list, and no key is stored twice. That holds however many additions and cleanings have failed to read a record.
 - That index only gives your functions positions that have a record, and only has `matches` compare one with the hash's tag. For an addition whose functions can fail, the first of those is only tested.
-- No call on that index panics or hangs. Nor does one on any index of u32 positions, even if your functions fail or give wrong answers. That supposes that they return, and that memory doesn't run out.
+- For a second list, whose records share keys, through any batches and removals of all, a listing gives each record of the key that the check accepts exactly once, and no other. That holds however many of those calls have failed. Your functions are only given positions that have a record, so never a batch's own, and counting allocates nothing.
+- No call on the first list's index panics or hangs. Nor does one on any index of u32 positions, even if your functions fail or give wrong answers. That supposes that they return, and that memory doesn't run out.
 
 Where the proofs stop:
 - They're checked for u32 and Int positions, and for the functions that this project passes in. Those include ones that read their answers from an arbitrary list. What's proved about a function's answers holds only if it edits nothing and uses no port.
-- The claims about where a search stops, and about `each` coming to every entry, are about the two one-line helpers that call `matches` and `visit`. That nothing else calls them, and that `visit` is then called with that entry's own position, is only tested.
+- The claims about where a search stops, about comparing no entry twice, and about `each` coming to every entry, are about the two one-line helpers that call `matches` and `visit`. That nothing else calls them, and that `visit` is then called with that entry's own position, is only tested.
 - Nothing checks your part, above.
 
 Only tested:
 - That a call fails with your function's own error, and asks about no record after that. And that it changes nothing when a record is read well at one time and not at another, since the proofs are for functions that keep no state.
 - How many records growing and cleaning hash, and in what order, and that `remap` asks about each position once.
-- That the table doesn't clean itself before markers fill it, and that the call which then cleans it allocates nothing if your functions can't fail.
+- That `remove_all` leaves the markers that single removals would, and that loading by batches takes time in proportion to the records.
+- That the table doesn't clean itself before markers fill it, or for a batch that fits beside them, and that the call which then cleans it allocates nothing if your functions can't fail.
 - That a cleaning takes only its 16 bytes for each hashed record if they can.
 - That hashes spread evenly, so that few records are compared, even when you copy entries to another index in the order of `each` or `remap`.
 - That cleaning forgets which groups the removed entries had passed, which keeps searches short. That's proved for growing, but for cleaning only when every entry is at home.
 
-The tests also compare the index with a plain search of a list, with good hashes and with ones that all collide, and with a Map on thousands of names. They try other types of position, and functions that wait or answer at random. They fail every read of each call in turn. They replace, move and visit every entry in a full table of 1.7 million.
+The tests also compare the index with a plain search of a list, with good hashes and with ones that all collide, and with a Map on thousands of names. They try other types of position, and functions that wait or answer at random. They fail every read of each call in turn. They replace, move and visit every entry in a full table of 1.7 million. They compare keys that are shared with a plain search too, through every call, and load a million records under anything from one key to a million. They run this page's examples.
 
-`stet add` reports 6 guards and 1 call of `panic`, which are checked at run time. Five guards are on counters, one is on an entry's home as the table grows, and the panic is for a table with no free slot. The proofs in proved.stet show that none of them is set off. Your own build doesn't use those proofs, so `must not panic` rejects code that adds or removes an entry, though `must only panic explicitly` accepts it.
+`stet add` reports 9 guards and 1 call of `panic`, which are checked at run time, and 2 loops that may not end. The guards are on counters and on where an entry goes as the table grows, the panic is for a table with no free slot, and the loops are those that list and count. The proofs in proved.stet show that none of the checks is set off, and that the loops end. Your own build doesn't use those proofs, so `must not panic` rejects code that adds or removes an entry, though `must only panic explicitly` accepts it.

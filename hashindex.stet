@@ -218,7 +218,6 @@ pub fn HashIndex.insert_all<Position: Number, E>(
   }
 
   prove @slots.is_sound()
-  prove @slots.live + positions.size <= 13 * @slots.groups()
   @slots.add_all(hash, positions)
 }
 

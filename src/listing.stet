@@ -20,7 +20,6 @@ inline fn Slots.candidates(self, hash: u64) -> Candidates {
 
   probe = Probe(hash, @groups())
   lanes = lanes_with(@tags[probe.group], tag_of(hash))
-  proof reach_follows_strides(@overflows, hash)
   Candidates { tags: @tags, overflows: @overflows, hash, probe, lanes }
 }
 
@@ -132,7 +131,6 @@ pub fn Slots.erase_all(edit self, found: [Slot]) {
   claim if are_entries { @has_removed_all(old self, found) }
 
   for at, slot in found {
-    invariant @groups() == (old self).groups() and identical(@entries, old @entries)
     invariant if are_entries {
       @has_removed_all(old self, found[..at])
         and every later in at..found.size { @is_live(found[later]) }

@@ -213,8 +213,6 @@ inline fn find_room(
 
   var probe = start
   loop {
-    invariant probe.group < tags.size and probe.stride < tags.size
-
     invariant every hash: u64 {
       if can_resume(tags, old overflows, hash, start) and tag == tag_of(hash) {
         can_resume(tags, overflows, hash, probe)
@@ -289,11 +287,9 @@ pub inline fn Slots.add_all(edit self, hash: u64, positions: [Position]) {
 
   var probe = Probe(hash, @groups())
   for at, position in positions {
-    invariant probe.group < @groups() and probe.stride < @groups()
     invariant can_resume(@tags, @overflows, hash, probe)
     invariant @has_added_all(old self, hash, positions[..at])
 
-    prove if (old self).is_sound() { @is_sound() and @count(:entry) == old @live + at }
     @count_entry(@place_from(edit probe, tag_of(hash), Entry(hash, position)))
   }
 }

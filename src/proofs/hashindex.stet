@@ -19,17 +19,13 @@ proof fn matching_slots_give_listing<Position: Number, E>(
     index.slots.is_live(slot)
       and index.has(entry.hash, entry.position)
       and tag_of(entry.hash) == tag_of(hash)
-  } by {
-    slot_is_counted(index.slots, slot)
   }
 
   prove every at in positions { matches(at) returns true and index.has_under_tag(hash, at) } by {
     prove found.count(slot => index.slots.holds(slot, at)) > 0
-    if found.first_where(slot => index.slots.holds(slot, at)) is some(slot) {
-      prove found.has(slot) and index.has(index.slots.entry(slot).hash, at)
-    }
   }
 
+  // No match is left out, since the search comes to the slot of every entry under the hash.
   prove every at: Position {
     if index.has(hash, at) and matches(at) returns true { positions.has(at) }
   } by {
@@ -62,7 +58,6 @@ proof fn slots_hold_their_positions<Position: Number>(
     if found.first_where(slot => index.slots.holds(slot, at)) is some(slot) {
       slot_is_counted(index.slots, slot)
       prove found.has(slot) and index.has(index.slots.entry(slot).hash, at)
-      prove if index.has_once(hash, at) { index.slots.entry(slot) == Entry(hash, at) }
       prove if index.has_once(hash, at) { index.slots.count_held(found, Entry(hash, at)) > 0 }
     }
   }

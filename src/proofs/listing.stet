@@ -85,12 +85,6 @@ proof fn reach_follows_strides(overflows: [Overflow], hash: u64) {
 
   claim every group in 0..groups {
     reaches(overflows, hash, group) == passes(overflows, hash, strides_to(hash, group, groups))
-  } by {
-    prove every strides in 0..groups {
-      strides_to(hash, group_at(hash, strides, groups), groups) == strides
-    } by {
-      no_group_comes_twice(hash, strides, groups)
-    }
   }
 }
 

@@ -154,7 +154,7 @@ Proved of each call, in [hashindex.stet](hashindex.stet) and src/:
 - A record is compared only when its tag is the hash's, and never beyond the first group whose overflow bits say that the tag hasn't passed it. The search of `find_all`, `count_all` and `remove_all` compares no entry twice.
 - Find-or-reserve adds an entry only if none under that hash matches, even by its shortcut. Otherwise it changes nothing.
 - A new index is the smallest that has the capacity you asked for. Adding an entry grows the table exactly when the live entries are at capacity. If markers fill it, it's cleaned at the same size.
-- `insert_all` gives each position of its batch one more entry. It grows the table only if the entries and the batch exceed the capacity, and then to the smallest that holds them. It leaves no marker if it grows, or if the batch wouldn't fit beside the markers, and otherwise it can't fail.
+- `insert_all` gives each position of its batch one more entry, and changes no other, if `hash_of` is right whenever it succeeds. It grows the table only if the entries and the batch exceed the capacity, and then to the smallest that holds them. It leaves no marker if it grows, or if the batch wouldn't fit beside the markers, and otherwise it can't fail.
 - The steps of a cleaning that change the table allocate nothing, apart from what `hash_of` does. Nor does the rest of `clean_up`, if `hash_of` can't fail.
 - Growing and cleaning leave no marker when they succeed. They keep every entry, if each call of `hash_of` either fails or returns the hash that the entry was added under.
 - `move` and `swap` change just the entries that you name, if each position is indexed only under the hash that you give. They fail for a position that has no entry.

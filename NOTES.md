@@ -15,6 +15,7 @@
 12. If `hash_of` either fails or gives the right hash, every record that I've indexed is found, however many calls have failed.
 13. After any mix of calls, listing a key gives each of its indexed records that my check accepts exactly once, and nothing that my check rejects. Counting agrees, and removing all takes just those, leaving every other record findable.
 14. A batch goes in whole or not at all, and removing all takes every match or none.
+15. Once I've changed a record's key, it's found under the new key and no longer under the old one, and it still has just one entry. Every other record is found as before.
 
 ## Other rules
 - "Holds only positions" means no keys. A slot also has a tag and one more byte, and each group of 16 slots has two, which save nearly all the hashing.
@@ -29,6 +30,10 @@
 - Growing and cleaning forget which groups the removed entries had passed, so those no longer lengthen a search.
 - If `hash_of` returns the wrong hash for a record, its entry is indexed under that hash from then on.
 - A `move` or a `swap` that fails changes nothing. One that's given a wrong hash with the right tag may succeed, and then repairs that position's entry under its true hash.
+- Changing a key leaves the size, the capacity and the markers that a removal and then an addition would, and cleans the table just when that addition would. It compares no record, and `hash_of` is never asked about its position.
+- If `hash_of` fails as a key is changed, the entry stays under its old hash, where those two calls would have lost it. If I've stored the new key already, I make the call again or put the old key back.
+- Changing a key fails as a `move` does if the position has no entry under the old hash. One that's given a wrong old hash with the right tag may succeed, and then changes that position's entry.
+- If the old and new hashes are equal, changing a key only checks that the entry is there. So it doesn't mend an entry whose true hash is another with that tag.
 - If a key has several entries, `find`, `find_or_reserve` and `remove` may pick any that matches.
 - Listing, counting and removing all ask only about records whose tag is the hash's, at most once each, and search no further than a lookup that finds nothing. A check that accepts another key's record with that tag may be given it too.
 - Removing all hashes nothing, keeps the capacity, and leaves the markers that removing them one at a time would.

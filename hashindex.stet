@@ -287,6 +287,28 @@ pub fn HashIndex.remove_all<Position: Number, E>(
   positions
 }
 
+// Indexes a record under its new key in place of its old one, without comparing any record.
+// `hash_of` isn't asked about this position, so you can store the new key before or afterward. If
+// the call fails, the entry is still under the old hash.
+pub inline fn HashIndex.change_key<Position: Number, E>(
+  edit self,
+  position: Position,
+  old_hash: u64,
+  new_hash: u64,
+  hash_of: fn(Position) -> u64 fails E,
+) fails NotIndexed | E {
+  slot = @slot_of(old_hash, position)
+  if new_hash == old_hash { return }
+
+  // The entry goes first, so that a cleaning doesn't hash it. One that fails has changed nothing,
+  // so the slot is still as the removal left it.
+  @slots.erase(slot)
+  @insert_new(new_hash, position, hash_of) catch error {
+    @slots.restore(slot, tag_of(old_hash))
+    fail error
+  }
+}
+
 // Repairs the entry of one record that moved, to a position that has no entry.
 pub inline fn HashIndex.move(edit self, hash: u64, from: Position, to: Position) fails NotIndexed {
   claim @size() == (old self).size() and @capacity() == (old self).capacity()

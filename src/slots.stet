@@ -341,3 +341,11 @@ pub inline fn Slots.erase(edit self, slot: Slot) {
   @live -= 1
   proof one_slot_changes_counts(old self, self, slot)
 }
+
+// Undoes `erase`, which leaves all of an entry in its slot but the tag. Nothing else may have
+// changed in between.
+pub fn Slots.restore(edit self, slot: Slot, tag: u8) {
+  require slot.group < @groups()
+
+  @count_entry(replace(edit @tags[slot.group][slot.lane], tag))
+}

@@ -1,5 +1,6 @@
 // Tries changing the key of a record that stays where it is.
 import hashindex { HashIndex, NotIndexed }
+import random
 import sim
 import xxh { xxh64 }
 
@@ -159,4 +160,67 @@ test "a change that cleans the table allocates nothing if hash_of can't fail" {
   var index = index_due_for_cleaning()
   allocated = sim.bytes_allocated(() => index.change_key(8, 7, 9, at => if at < 8 { 9 } else { 7 }))
   expect allocated == 0 and index.deletion_markers() == 0
+}
+
+test "a wrong old hash that has the right tag changes the position's one entry" {
+  var index = index_of([7])
+  index.change_key(0, 263, 9, no_hash)
+  expect index.find_all(7, _ => true) == [] and index.find_all(9, _ => true) == [0]
+}
+
+// Makes the change until it succeeds, failing each of its reads in turn. Returns what it then
+// hashed.
+fn retry_change(edit index: HashIndex<Int>, hashes: [u64], position: Int, hash: u64) -> List<Int> {
+  before = (counts(index), visited(index))
+  var bad_read = 0
+  loop {
+    var hashed = List<Int>()
+    {
+      index.change_key(position, hashes[position], hash, at => {
+        expect at != position
+        if hashed.size == bad_read { fail BadRead { number: bad_read } }
+        hashed.push(at)
+        hashes[at]
+      })
+
+      return hashed
+    } catch BadRead { number } {
+      expect number == bad_read and (counts(index), visited(index)) == before
+      expect index.find(hashes[position], at => at == position) == position
+      bad_read += 1
+    }
+  }
+}
+
+// With few hashes, most entries are far from home and have to be hashed.
+type HashCount = Int where 2 <= it <= 12
+
+test "a change leaves what a removal and an addition do, however many reads failed first" (
+  hash_count: HashCount,
+  seed: u64,
+) {
+  // The hashes have two tags between them.
+  choices = List.filled_by(hash_count, at => seed +% u64(at * 128))
+  var rng = random.new(seed), hashes = List.filled_by(104, _ => choices[rng.below(hash_count)])
+  var index = index_of(hashes), plain = index_of(hashes)
+  for _ in 0..200 {
+    (position, hash) = (rng.below(104), choices[rng.below(hash_count)])
+    var plainly_hashed = List<Int>()
+    if hash != hashes[position] {
+      expect plain.remove(hashes[position], at => at == position) == position
+      plain.insert_new(hash, position, at => {
+        plainly_hashed.push(at)
+        hashes.get(at) else fail BadRead { number: at }
+      })
+    }
+
+    expect retry_change(edit index, hashes, position, hash) == plainly_hashed
+    expect counts(index) == counts(plain) and visited(index) == visited(plain)
+    hashes[position] = hash
+  }
+
+  for hash in choices {
+    expect index.find_all(hash, at => hashes[at] == hash)
+      == span(0, 103).filter(at => hashes[at] == hash)
+  }
 }

@@ -11,6 +11,7 @@ type Step =
   | swap_remove(u8)
   | shift_remove(u8)
   | swap(u8, u8)
+  | change_key(u8, u8)
   | keep_above(u8)
   | sort
   | clean_up
@@ -70,6 +71,16 @@ fn Store.apply(edit self, step: Step) {
     :swap(a, b) => if @keys.find(a) is some(first) and @keys.find(b) is some(second) {
       @keys.swap(first, second)
       @index.swap(hash(a, @hash_count), first, hash(b, @hash_count), second)
+    }
+    :change_key(from, to) => if @keys.find(from) is some(position) and not @keys.has(to) {
+      @index.change_key(
+        position,
+        hash(from, @hash_count),
+        hash(to, @hash_count),
+        at => hash(@keys[at], @hash_count),
+      )
+
+      @keys[position] = to
     }
     :keep_above(limit) => @rearrange(@keys.filter(key => key > limit))
     :sort => @rearrange(@keys.sorted())

@@ -1,5 +1,5 @@
 // Compares an index whose keys are shared with a plain search of its records, through every call.
-import hashindex { HashIndex }
+import hashindex { HashIndex, NotIndexed }
 import random
 
 // A record is just its key. A position whose record has gone is never used again.
@@ -59,7 +59,7 @@ fn Store.remove_all(edit self, key: Int, spacing: Int, edit disk: Disk) fails Un
 fn Store.make_random_call(edit self, edit disk: Disk) fails Unreadable {
   (key, end) = (@rng.below(key_count), @records.size)
   some_position = @rng.choice(@positions_of(key))
-  match @rng.below(12) {
+  match @rng.below(13) {
     0 => if @index.size() < 200 { @insert_all(key, @rng.below(300), edit disk) }
     1..=3 => @insert_all(key, @rng.below(40), edit disk)
     4..=5 => @remove_all(key, 1 + @rng.below(3), edit disk)
@@ -93,6 +93,19 @@ fn Store.make_random_call(edit self, edit disk: Disk) fails Unreadable {
         @index.swap(hash(key), first, hash(other), second) catch _ { panic("one wasn't found") }
         @records.swap(first, second)
       }
+    }
+    11 => if some_position is some(position) {
+      other = @rng.below(key_count)
+      @index.change_key(
+        position,
+        hash(key),
+        hash(other),
+        at => hash(disk.read(@records, at)),
+      ) catch NotIndexed {
+        panic("{position} wasn't found")
+      }
+
+      @records[position] = other
     }
     else => if @rng.below(2) == 0 {
       @index.remap(at => end - 1 - at)

@@ -297,14 +297,58 @@ pub inline fn HashIndex.change_key<Position: Number, E>(
   new_hash: u64,
   hash_of: fn(Position) -> u64 fails E,
 ) fails NotIndexed | E {
+  spec room = (old self).capacity()
+  spec is_filled = 13 * ((old self).size() + (old self).deletion_markers()) >= 14 * room
+
+  claim @size() == (old self).size() and @capacity() == (old self).capacity()
+  claim if fails or new_hash == old_hash { identical(self, old self) }
+  claim if succeeds { (old self).has_under_tag(old_hash, position) }
+
+  // Given an entry, only a cleaning can fail it, and that takes a table that markers have filled.
+  claim if (old self).has(old_hash, position) and (new_hash == old_hash or not is_filled) {
+    succeeds
+  }
+
+  // The position's one entry is now under the new hash, and no other entry has changed.
+  claim if succeeds
+      and (old self).has_once(old_hash, position)
+      and (old self).agrees_apart_from(position, hash_of) {
+    every hash: u64 {
+      every at: Position {
+        @count(hash, at)
+          == if at == position { Int(hash == new_hash) } else { (old self).count(hash, at) }
+      }
+    }
+  }
+
   slot = @slot_of(old_hash, position)
   if new_hash == old_hash { return }
 
-  // The entry goes first, so that a cleaning doesn't hash it. One that fails has changed nothing,
-  // so the slot is still as the removal left it.
+  // The entry goes first, so that a cleaning doesn't hash it.
   @slots.erase(slot)
+  prove if (old self).has_once(old_hash, position) {
+    (old self).has_one_more(self, old_hash, position)
+  }
+
+  proof count_covers_every_entry(self)
+  prove if (old self).has_once(old_hash, position)
+      and (old self).agrees_apart_from(position, hash_of) {
+    @agrees_with(hash_of)
+  }
+
+  prove if (old self).has_once(old_hash, position) {
+    every entry: Entry<Position> {
+      if @slots.count(:copy_of(entry)) > 0 {
+        entry.position != position and (old self).has(entry.hash, entry.position)
+      }
+    }
+  }
+
+  prove @slots.is_sound() and @slots.count(:entry) < 13 * @slots.groups()
   @insert_new(new_hash, position, hash_of) catch error {
+    // The addition has changed nothing, so the slot is still as the removal left it.
     @slots.restore(slot, tag_of(old_hash))
+    prove identical(@slots, old @slots)
     fail error
   }
 }
@@ -527,6 +571,19 @@ pub spec fn HashIndex.agrees_with<Position: Number, E>(
   hash_of: fn(Position) -> u64 fails E,
 ) -> Bool {
   @slots.agrees_with(hash_of)
+}
+
+// The same, but it doesn't matter what `hash_of` would do with this position.
+pub spec fn HashIndex.agrees_apart_from<Position: Number, E>(
+  self,
+  position: Position,
+  hash_of: fn(Position) -> u64 fails E,
+) -> Bool {
+  every hash: u64 {
+    every at: Position {
+      if at != position and @has(hash, at) and hash_of(at) returns given { given == hash }
+    }
+  }
 }
 
 // Cite this to show `agrees_with` from what you know of `count`, or that your functions are only

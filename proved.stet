@@ -114,6 +114,23 @@ pub fn IndexedList.swap(edit self, first: Size, second: Size) {
   @keys.swap(first, second)
 }
 
+// The new key is stored first. The list's claim then says that the record has just one entry.
+pub fn IndexedList.change_key(edit self, position: Size, key: Key) {
+  require position < @keys.size, not @keys.has(key)
+  claim succeeds
+  claim @keys == (old @keys).with_item_at(position, key)
+  claim never panics
+  claim terminates
+
+  proof count_covers_every_entry(@index)
+  old_key = replace(edit @keys[position], key)
+  prove @index.has_once(old_key.hash, position)
+  @index.change_key(position, old_key.hash, key.hash, at => {
+    if at == position { panic("the record that's changing was hashed") }
+    @keys[at].hash
+  })
+}
+
 pub fn IndexedList.clean_up(edit self) {
   claim @keys == old @keys and @index.deletion_markers() == 0
   claim never allocates
@@ -222,6 +239,28 @@ pub fn SharedList.add_all(edit self, key: Key, count: Size, readable: [Bool]) {
   @keys.grow_by(count, key)
 }
 
+// The new key is stored afterward, and others may have it already. The list's claim holds however
+// this ends, so a failed read loses no record. Which records it reads is left to the tests.
+pub fn SharedList.change_key(edit self, position: Size, key: Key, readable: [Bool]) {
+  require position < @keys.size, @keys[position] is not none
+  claim every at: Int {
+    @key_at(at) == if succeeds and at == position { key } else { (old self).key_at(at) }
+  }
+
+  claim never panics
+  claim terminates
+
+  proof count_covers_every_entry(@index)
+  old_key = @keys[position] else never
+  prove @index.has_once(old_key.hash, position)
+  @index.change_key(position, old_key.hash, key.hash, at => {
+    if readable.get(at) != true or not 0 <= at < @keys.size { fail Unreadable {} }
+    (@keys[at] else fail Unreadable {}).hash
+  })
+
+  @keys[position] = key
+}
+
 proof fn run_has_each_once(run: [Int], first: Int) {
   require every offset, at in run { at == first + offset }
   decreases run.size
@@ -265,6 +304,7 @@ pub type Call =
   | count_all(u64)
   | insert_all(u64, List<u32>)
   | remove_all(u64)
+  | change_key(u32, u64, u64)
   | move(u64, u32, u32)
   | swap(u64, u32, u64, u32)
   | remap
@@ -292,6 +332,8 @@ pub fn make_any_call(edit index: HashIndex<u32>, call: Call, answers: [Answers])
     :count_all(hash) => _ = index.count_all(hash, at => is_match(answers, at))
     :insert_all(hash, positions) => index.insert_all(hash, positions, at => hash_for(answers, at))
     :remove_all(hash) => _ = index.remove_all(hash, at => is_match(answers, at))
+    :change_key(position, old_hash, new_hash) =>
+      index.change_key(position, old_hash, new_hash, at => hash_for(answers, at))
     :move(hash, from, to) => index.move(hash, from, to)
     :swap(first_hash, first, second_hash, second) =>
       index.swap(first_hash, first, second_hash, second)

@@ -39,6 +39,7 @@ fn main() {
 | `count_all(hash, matches)` | Returns how many match, without allocating. |
 | `insert_all(hash, positions, hash_of)` | Adds an entry for each position, beside any that the key has, without comparing any record. |
 | `remove_all(hash, matches)` | Removes every entry that matches, and returns their positions in ascending order. |
+| `change_key(position, old_hash, new_hash, hash_of)` | Indexes a record under its new key in place of its old one, without comparing any record. Fails with `NotIndexed` if it has no entry under the old hash. |
 | `move(hash, from, to)` | Repairs the entry of a record that moved. Fails with `NotIndexed` if it has none. |
 | `swap(first_hash, first, second_hash, second)` | The same, for two records that traded places. Give their old positions. |
 | `remap(new_position)` | Repairs every entry after a sort or a compaction, and removes those that get none. |
@@ -46,7 +47,7 @@ fn main() {
 | `each(visit)` | Visits every position, in no particular order. |
 | `size()`, `capacity()`, `deletion_markers()` | Count the entries, how many fit before it grows, and the markers. |
 
-`matches` and `hash_of` may fail, as when they read from a disk, and their errors needn't have the same type. The call then fails with that error, asks about no more records, and leaves the index exactly as it was. You can make the same call again, or any other. If your functions can't fail, there's no failure to handle.
+`matches` and `hash_of` may fail, as when they read from a disk, and their errors needn't have the same type. The call then fails with that error, asks about no more records, and leaves the index exactly as it was. You can make the same call again, or any other. If your functions can't fail, they add no failure to handle.
 
 ## Keys that many records share
 This keeps orders in a list, indexed by number and by customer, and deletes one customer's orders.
@@ -93,9 +94,33 @@ fn main() {
 
 `matches` may accept just some of a key's records. It has to check the key as well, since it's also asked about other keys that have the same tag.
 
+## Changing a key
+```stet
+import local/hashindex { HashIndex }
+import xxh { xxh64 }
+
+fn main() {
+  var names: List<Text> = ["heron", "otter", "wren"], index = HashIndex<u32>.new()
+  for position, name in names {
+    index.insert_new(xxh64(name), u32(position), at => xxh64(names[at]))
+  }
+
+  index.change_key(1, xxh64(names[1]), xxh64("stoat"), at => xxh64(names[at]))
+  names[1] = "stoat"
+
+  if index.find(xxh64("stoat"), at => names[at] == "stoat") is some(position) {
+    Console.print("stoat is at {position} of {index.size()}")  // stoat is at 1 of 3
+  }
+}
+```
+
+`change_key` does what `remove` and then `insert_new` would, in about the same time, as [bench/renames.stet](bench/renames.stet) shows. So it may clean the table, but never grows it. If other records have the new key, this one joins them, so look first if your keys have to be unique. If the two hashes are equal, it only checks that the entry is there.
+
+`hash_of` isn't asked about this position, so you can store the new key before the call or after it. If `hash_of` fails, the entry is still under the old hash. So if you stored the key first, make the call again or put the old key back.
+
 ## Your part
 The index can't see your records, so it can't check these.
-- Give each position at most one entry, even within a batch, and have `hash_of` return the hash that it was added under. If it can't read the record, have it fail, since a made-up hash loses that record. To change a key, remove its entry first. To look up by a second key, use a second index.
+- Give each position at most one entry, even within a batch, and have `hash_of` return the hash that it was added under. If it can't read the record, have it fail, since a made-up hash loses that record. To change a key, call [`change_key`](#changing-a-key). To look up by a second key, use a second index.
 - After `:reserved`, store the record before you use the index again, or give the reservation up with `remove(hash, at => at == new_position)`. After `insert_new` or `insert_all`, store the records before you use it again too.
 - Use a hash whose low byte varies, since that's the tag. If strangers choose the keys, use `siphash` with a secret key. A poor hash makes the index slow, but not wrong.
 
@@ -157,14 +182,15 @@ Proved of each call, in [hashindex.stet](hashindex.stet) and src/:
 - `insert_all` gives each position of its batch one more entry, and changes no other, if `hash_of` is right whenever it succeeds. It grows the table only if the entries and the batch exceed the capacity, and then to the smallest that holds them. It leaves no marker if it grows, or if the batch wouldn't fit beside the markers, and otherwise it can't fail.
 - The steps of a cleaning that change the table allocate nothing, apart from what `hash_of` does. Nor does the rest of `clean_up`, if `hash_of` can't fail.
 - Growing and cleaning leave no marker when they succeed. They keep every entry, if each call of `hash_of` either fails or returns the hash that the entry was added under.
+- `change_key` leaves the position with one entry, under the new hash, and changes no other. That supposes that it had just one, under the old hash, and that `hash_of` is right about the other records whenever it succeeds. The size and the capacity stay, and equal hashes change nothing. It fails for a position that has no entry under the old hash's tag. For one that has an entry under the old hash, it can only fail if the hashes differ and markers fill the table.
 - `move` and `swap` change just the entries that you name, if each position is indexed only under the hash that you give. They fail for a position that has no entry.
 - `remap` gives every entry its new position or removes it, and `each` comes to every entry once.
 - A call that fails changes nothing, whether `matches` failed, or `hash_of` did.
 
 Proved of calls together, in [proved.stet](proved.stet):
-- For a list that's kept with an index of Int positions, through any additions, removals, swaps and cleanings, a lookup gives the same answer as a search of the whole list, and no key is stored twice. That holds however many additions and cleanings have failed to read a record.
-- That index only gives your functions positions that have a record, and only has `matches` compare one with the hash's tag. For an addition whose functions can fail, the first of those is only tested.
-- For a second list, whose records share keys, through any batches and removals of all, a listing gives each record of the key that the check accepts exactly once, and no other. That holds however many of those calls have failed. Your functions are only given positions that have a record, so never a batch's own, and counting allocates nothing.
+- For a list that's kept with an index of Int positions, through any additions, removals, swaps, cleanings and changes to an unused key, a lookup gives the same answer as a search of the whole list, and no key is stored twice. That holds however many additions and cleanings have failed to read a record.
+- That index only gives your functions positions that have a record, and only has `matches` compare one with the hash's tag. For an addition whose functions can fail, the first of those is only tested. A `hash_of` that can't fail is never asked about the record whose key is changing.
+- For a second list, whose records share keys, through any batches, removals of all and changes of key, a listing gives each record of the key that the check accepts exactly once, and no other. That holds however many of those calls have failed. Apart from a change of key, where it's only tested, your functions are only given positions that have a record, so never a batch's own. Counting allocates nothing.
 - No call on the first list's index panics or hangs. Nor does one on any index of u32 positions, even if your functions fail or give wrong answers. That supposes that they return, and that memory doesn't run out.
 
 Where the proofs stop:
@@ -176,11 +202,12 @@ Only tested:
 - That a call fails with your function's own error, and asks about no record after that. And that it changes nothing when a record is read well at one time and not at another, since the proofs are for functions that keep no state.
 - How many records growing and cleaning hash, and in what order, and that `remap` asks about each position once.
 - That `remove_all` leaves the markers that single removals would, and that loading by batches takes time in proportion to the records.
+- That `change_key` leaves the markers that a removal and an addition would, and cleans just when they would. And that a `hash_of` that can fail is never asked about the record whose key is changing.
 - That the table doesn't clean itself before markers fill it, or for a batch that fits beside them, and that the call which then cleans it allocates nothing if your functions can't fail.
 - That a cleaning takes only its 16 bytes for each hashed record if they can.
 - That hashes spread evenly, so that few records are compared, even when you copy entries to another index in the order of `each` or `remap`.
 - That cleaning forgets which groups the removed entries had passed, which keeps searches short. That's proved for growing, but for cleaning only when every entry is at home.
 
-The tests also compare the index with a plain search of a list, with good hashes and with ones that all collide, and with a Map on thousands of names. They try other types of position, and functions that wait or answer at random. They fail every read of each call in turn. They replace, move and visit every entry in a full table of 1.7 million. They compare keys that are shared with a plain search too, through every call, and load a million records under anything from one key to a million. They run this page's examples.
+The tests also compare the index with a plain search of a list, with good hashes and with ones that all collide, and with a Map on thousands of names. They try other types of position, and functions that wait or answer at random. They fail every read of each call in turn. They replace, move and visit every entry in a full table of 1.7 million. They compare keys that are shared with a plain search too, through every call, and load a million records under anything from one key to a million. They rename every record of a full index ten times over, beside one that's given a removal and an addition for each. They run this page's examples.
 
 `stet add` reports 9 guards and 1 call of `panic`, which are checked at run time, and 2 loops that may not end. The guards are on counters and on where an entry goes as the table grows, the panic is for a table with no free slot, and the loops are those that list and count. The proofs in proved.stet show that none of the checks is set off, and that the loops end. Your own build doesn't use those proofs, so `must not panic` rejects code that adds or removes an entry, though `must only panic explicitly` accepts it.

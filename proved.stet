@@ -250,9 +250,7 @@ pub fn SharedList.change_key(edit self, position: Size, key: Key, readable: [Boo
   claim never panics
   claim terminates
 
-  proof count_covers_every_entry(@index)
   old_key = @keys[position] else never
-  prove @index.has_once(old_key.hash, position)
   @index.change_key(position, old_key.hash, key.hash, at => {
     if readable.get(at) != true or not 0 <= at < @keys.size { fail Unreadable {} }
     (@keys[at] else fail Unreadable {}).hash

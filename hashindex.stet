@@ -326,24 +326,7 @@ pub inline fn HashIndex.change_key<Position: Number, E>(
 
   // The entry goes first, so that a cleaning doesn't hash it.
   @slots.erase(slot)
-  prove if (old self).has_once(old_hash, position) {
-    (old self).has_one_more(self, old_hash, position)
-  }
-
-  proof count_covers_every_entry(self)
-  prove if (old self).has_once(old_hash, position)
-      and (old self).agrees_apart_from(position, hash_of) {
-    @agrees_with(hash_of)
-  }
-
-  prove if (old self).has_once(old_hash, position) {
-    every entry: Entry<Position> {
-      if @slots.count(:copy_of(entry)) > 0 {
-        entry.position != position and (old self).has(entry.hash, entry.position)
-      }
-    }
-  }
-
+  proof only_others_remain(old self, self, old_hash, position, hash_of)
   prove @slots.is_sound() and @slots.count(:entry) < 13 * @slots.groups()
   @insert_new(new_hash, position, hash_of) catch error {
     // The addition has changed nothing, so the slot is still as the removal left it.

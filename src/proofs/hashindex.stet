@@ -1,4 +1,4 @@
-// Lemmas that turn facts about a list of slots into facts about their positions.
+// Lemmas that turn facts about slots into facts about their positions.
 
 part of hashindex
 
@@ -61,4 +61,26 @@ proof fn slots_hold_their_positions<Position: Number>(
       prove if index.has_once(hash, at) { index.slots.count_held(found, Entry(hash, at)) > 0 }
     }
   }
+}
+
+// Once a position's one entry has gone, `hash_of` only has to be right about the other positions.
+proof fn only_others_remain<Position: Number, E>(
+  before: HashIndex<Position>,
+  after: HashIndex<Position>,
+  hash: u64,
+  position: Position,
+  hash_of: fn(Position) -> u64 fails E,
+) {
+  spec was_alone = before.has_once(hash, position)
+
+  require if was_alone { before.has_one_more(after, hash, position) }
+
+  claim if was_alone and before.agrees_apart_from(position, hash_of) { after.agrees_with(hash_of) }
+  claim every entry: Entry<Position> {
+    if was_alone and after.slots.count(:copy_of(entry)) > 0 {
+      entry.position != position and before.has(entry.hash, entry.position)
+    }
+  }
+
+  count_covers_every_entry(after)
 }

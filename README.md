@@ -168,46 +168,49 @@ The entries of one key lie along one path. The four `_all` calls go along it onc
 So to delete many records, repair the index with one `remap`, as the example does, and not with a `move` for each.
 
 ## What's proved, and what's tested
-Proved of every index, at any size and with any hashes:
-- Each entry has its own hash's tag and a true clue to its home, and a search for that hash reaches it. So removing one entry never makes another unreachable.
-- `size()` and `deletion_markers()` agree with the tag bytes.
+The proofs hold at any size and with any hashes, within these limits:
+- They're checked for u32 and Int positions, and for the functions that this project passes in. Some of those take their answers, and their failures, from an arbitrary list.
+- They suppose that your functions edit nothing and use no port, so that a position always gets the same answer. Functions that keep state or wait, as one that reads a disk does, are only tested.
+- Nothing checks [your part](#your-part). Below, "`hash_of` is right" means that it either fails or returns the hash that the entry was added under.
+
+Proved of every index:
+- Each entry has its own hash's tag, and a search for that hash reaches it. So removing one entry never makes another unreachable.
+- `size()` and `deletion_markers()` are the true numbers of entries and markers.
 
 Proved of each call, in [hashindex.stet](hashindex.stet) and src/:
-- A lookup returns an indexed position that matches, or none only if no entry under that hash does. `remove` takes out one entry at that position, and keeps the rest.
-- `find_all` returns only indexed positions that match, in ascending order, and leaves out none that's indexed under the hash. A position that has one entry is listed once at most. `count_all` is the size of that list.
-- `remove_all` returns that list too. Each position in it that had one entry now has none, the positions that aren't in it keep theirs, and the capacity stays.
-- A record is compared only when its tag is the hash's, and never beyond the first group whose overflow bits say that the tag hasn't passed it. The search of `find_all`, `count_all` and `remove_all` compares no entry twice.
-- Find-or-reserve adds an entry only if none under that hash matches, even by its shortcut. Otherwise it changes nothing.
-- A new index is the smallest that has the capacity you asked for. Adding an entry grows the table exactly when the live entries are at capacity. If markers fill it, it's cleaned at the same size.
-- `insert_all` gives each position of its batch one more entry, and changes no other, if `hash_of` is right whenever it succeeds. It grows the table only if the entries and the batch exceed the capacity, and then to the smallest that holds them. It leaves no marker if it grows, or if the batch wouldn't fit beside the markers, and otherwise it can't fail.
-- The steps of a cleaning that change the table allocate nothing, apart from what `hash_of` does. Nor does the rest of `clean_up`, if `hash_of` can't fail.
-- Growing and cleaning leave no marker when they succeed. They keep every entry, if each call of `hash_of` either fails or returns the hash that the entry was added under.
-- `change_key` leaves the position with one entry, under the new hash, and changes no other. That supposes that it had just one, under the old hash, and that `hash_of` is right about the other records whenever it succeeds. The size and the capacity stay, and equal hashes change nothing. It fails for a position that has no entry under the old hash's tag. For one that has an entry under the old hash, it can only fail if the hashes differ and markers fill the table.
-- `move` and `swap` change just the entries that you name, if each position is indexed only under the hash that you give. They fail for a position that has no entry.
-- `remap` gives every entry its new position or removes it, and `each` comes to every entry once.
 - A call that fails changes nothing, whether `matches` failed, or `hash_of` did.
+- A lookup returns an indexed position that matches, or none only if no entry under that hash does. `remove` takes out one entry at that position, and keeps the rest.
+- `find_all` lists every match that's indexed under the hash, in ascending order, and only indexed positions that match. A position with one entry isn't listed twice. `count_all` is the size of that list.
+- `remove_all` returns that list too. The positions in it lose their one entry, the others keep theirs, and the capacity stays.
+- A record is compared only when its tag is the hash's. A search goes past a group of 16 slots only if that group is marked as having overflowed for the tag. `find_all`, `count_all` and `remove_all` compare no entry twice.
+- `find_or_reserve` adds an entry only if none under that hash matches. Otherwise it changes nothing.
+- `insert_new`, `insert_all` and a reservation give each new position one entry, and change no other, if `hash_of` is right.
+- A new index is the smallest that has the capacity you asked for. Adding an entry grows the table exactly when the live entries are at capacity. If markers fill it, it's cleaned at the same size.
+- `insert_all` grows the table only if the entries and the batch exceed the capacity, and then to the smallest that holds them. Otherwise it cleans the table if the batch wouldn't fit beside the markers. If it needs neither, it can't fail.
+- Growing and cleaning leave no marker when they succeed, and keep every entry if `hash_of` is right.
+- If `hash_of` can't fail, `clean_up` allocates nothing beyond what `hash_of` does. If it can, a cleaning only allocates before it starts to change the table.
+- `change_key` puts a position's one entry under the new hash, and changes no other, if you give its true old hash and `hash_of` is right about the other records. The size and the capacity stay, and equal hashes change nothing.
+- `change_key` fails if the position has no entry with the old hash's tag. Given the true old hash, it can only fail if the hashes differ and markers fill the table.
+- `move` and `swap` succeed, and change just the entries that you name, if each position is indexed only under the hash that you give. They fail for a position that has no entry.
+- `remap` gives every entry its new position or removes it, and `each` comes to every entry once.
 
-Proved of calls together, in [proved.stet](proved.stet):
-- For a list that's kept with an index of Int positions, through any additions, removals, swaps, cleanings and changes to an unused key, a lookup gives the same answer as a search of the whole list, and no key is stored twice. That holds however many additions and cleanings have failed to read a record.
-- That index only gives your functions positions that have a record, and only has `matches` compare one with the hash's tag. For an addition whose functions can fail, the first of those is only tested. A `hash_of` that can't fail is never asked about the record whose key is changing.
-- For a second list, whose records share keys, through any batches, removals of all and changes of key, a listing gives each record of the key that the check accepts exactly once, and no other. That holds however many of those calls have failed. Apart from a change of key, where it's only tested, your functions are only given positions that have a record, so never a batch's own. Counting allocates nothing.
-- No call on the first list's index panics or hangs. Nor does one on any index of u32 positions, even if your functions fail or give wrong answers. That supposes that they return, and that memory doesn't run out.
-
-Where the proofs stop:
-- They're checked for u32 and Int positions, and for the functions that this project passes in. Those include ones that read their answers from an arbitrary list. What's proved about a function's answers holds only if it edits nothing and uses no port.
-- The claims about where a search stops, about comparing no entry twice, and about `each` coming to every entry, are about the two one-line helpers that call `matches` and `visit`. That nothing else calls them, and that `visit` is then called with that entry's own position, is only tested.
-- Nothing checks your part, above.
+Proved of calls together, in [proved.stet](proved.stet), which keeps two lists, each with an index of Int positions:
+- The first list has unique keys. Through any mix of `find_or_reserve`, removals, swaps, cleanings and changes to an unused key, a lookup gives the same answer as a search of the whole list, and no key is stored twice. That holds however many additions and cleanings have failed to read a record.
+- The second list has shared keys. Through any mix of `insert_all`, `remove_all` and `change_key`, a listing gives each of the key's records that `matches` accepts exactly once, and no other. That holds however many of those calls have failed. Counting allocates nothing.
+- On both lists, your functions are only asked about positions that have a record. `hash_of` isn't asked about a batch's own positions, or the record whose key is changing. Two cases are only tested: `find_or_reserve` and `change_key` with functions that can fail.
+- No call on the first list's index panics or hangs. Nor does one on any index of u32 positions, even if your functions fail or give wrong answers. That second proof uses a `hash_of` that can fail. One that can't fail makes cleaning run other code, which is proved not to panic or hang only on the first list, where its answers are right. Both proofs suppose that your functions return, and that memory doesn't run out.
 
 Only tested:
-- That a call fails with your function's own error, and asks about no record after that. And that it changes nothing when a record is read well at one time and not at another, since the proofs are for functions that keep no state.
+- That a call fails with your function's own error, and asks about no record after that.
+- That `matches` and `visit` are only called at the steps that the proofs count, and that `visit` is given that entry's own position. The rules above on where a search stops, on comparing no entry twice and on `each` rely on this.
 - How many records growing and cleaning hash, and in what order, and that `remap` asks about each position once.
 - That `remove_all` leaves the markers that single removals would, and that loading by batches takes time in proportion to the records.
-- That `change_key` leaves the markers that a removal and an addition would, and cleans just when they would. And that a `hash_of` that can fail is never asked about the record whose key is changing.
-- That the table doesn't clean itself before markers fill it, or for a batch that fits beside them, and that the call which then cleans it allocates nothing if your functions can't fail.
-- That a cleaning takes only its 16 bytes for each hashed record if they can.
+- That `change_key` leaves the markers that a removal and an addition would, and cleans just when they would.
+- That the table doesn't clean itself before markers fill it, or for a batch that fits beside them.
+- That an addition which cleans the table allocates nothing if your functions can't fail, and that a cleaning takes only 16 bytes for each hashed record if they can.
 - That hashes spread evenly, so that few records are compared, even when you copy entries to another index in the order of `each` or `remap`.
-- That cleaning forgets which groups the removed entries had passed, which keeps searches short. That's proved for growing, but for cleaning only when every entry is at home.
+- That after a cleaning, entries that were removed no longer lengthen a search. That's proved for growing, but for cleaning only when every entry is in the first group that a search for it tries.
 
 The tests also compare the index with a plain search of a list, with good hashes and with ones that all collide, and with a Map on thousands of names. They try other types of position, and functions that wait or answer at random. They fail every read of each call in turn. They replace, move and visit every entry in a full table of 1.7 million. They compare keys that are shared with a plain search too, through every call, and load a million records under anything from one key to a million. They rename every record of a full index ten times over, beside one that's given a removal and an addition for each. They run this page's examples.
 
-`stet add` reports 9 guards and 1 call of `panic`, which are checked at run time, and 2 loops that may not end. The guards are on counters and on where an entry goes as the table grows, the panic is for a table with no free slot, and the loops are those that list and count. The proofs in proved.stet show that none of the checks is set off, and that the loops end. Your own build doesn't use those proofs, so `must not panic` rejects code that adds or removes an entry, though `must only panic explicitly` accepts it.
+`stet add` reports 9 guards and 1 call of `panic`, which are checked at run time, and 2 loops that may not end. The guards are on counters and on where an entry goes as the table grows, the panic is for a table with no free slot, and the loops are those that list and count. In the cases above, proved.stet shows that none of the checks is set off, and that the loops end. Your own build doesn't use those proofs, so `must not panic` rejects code that adds or removes an entry, though `must only panic explicitly` accepts it.

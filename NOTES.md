@@ -7,7 +7,7 @@
 4. When deletion markers are what fills the table, it cleans itself in place, at the same size.
 5. The table grows only when my live entries need the room.
 6. Find-or-reserve never gives one key a second entry.
-7. Once I've told the table that records moved, each is found at its new position, and the rest where they were.
+7. Once I've told the table that records moved, each is found at its new position, and the rest where they were. I may only move a record to a position that has no entry.
 8. `each` and `remap` come to every entry exactly once.
 9. `size` and `deletion_markers` say how many entries and markers the table really has.
 10. My functions are only asked about positions that have an entry.

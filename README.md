@@ -40,14 +40,45 @@ fn main() {
 | `insert_all(hash, positions, hash_of)` | Adds an entry for each position, beside any that the key has, without comparing any record. |
 | `remove_all(hash, matches)` | Removes every entry that matches, and returns their positions in ascending order. |
 | `change_key(position, old_hash, new_hash, hash_of)` | Indexes a record under its new key in place of its old one, without comparing any record. Fails with `NotIndexed` if it has no entry under the old hash. |
-| `move(hash, from, to)` | Repairs the entry of a record that moved. Fails with `NotIndexed` if it has none. |
-| `swap(first_hash, first, second_hash, second)` | The same, for two records that traded places. Give their old positions. |
+| `move(hash, from, to)` | Repairs the entry of a record that moved. Fails with `NotIndexed` if it has none. A record may only move to a position that has no entry. That isn't checked, and breaking it can lose records later, with no error. See [shifting a list](#shifting-a-list). |
+| `swap(first_hash, first, second_hash, second)` | Repairs the entries of two records that traded places. Give their old positions. Fails with `NotIndexed` if either has none. |
 | `remap(new_position)` | Repairs every entry after a sort or a compaction, and removes those that get none. |
 | `clean_up(hash_of)` | Clears deletion markers now, instead of when they fill the table. |
 | `each(visit)` | Visits every position, in no particular order. |
 | `size()`, `capacity()`, `deletion_markers()` | Count the entries, how many fit before it grows, and the markers. |
 
 `matches` and `hash_of` may fail, as when they read from a disk, and their errors needn't have the same type. The call then fails with that error, asks about no more records, and leaves the index exactly as it was. You can make the same call again, or any other. If your functions can't fail, they add no failure to handle.
+
+## Shifting a list
+To put a record in front of others, either move the last record first, or repair every entry with one `remap`.
+
+```stet
+import local/hashindex { HashIndex }
+import xxh { xxh64 }
+
+fn main() {
+  var names: List<Text> = ["heron", "otter"], index = HashIndex<u32>.new()
+  for position, name in names {
+    index.insert_new(xxh64(name), u32(position), at => xxh64(names[at]))
+  }
+
+  // One way: move the last record first, so that each goes to a position that has no entry.
+  for position, name in reverse names { index.move(xxh64(name), u32(position), u32(position + 1)) }
+  names.insert(0, "wren")
+  index.insert_new(xxh64("wren"), 0, at => xxh64(names[at]))
+
+  // The other: repair every entry at once.
+  index.remap(at => at + 1)
+  names.insert(0, "stoat")
+  index.insert_new(xxh64("stoat"), 0, at => xxh64(names[at]))
+
+  if index.find(xxh64("otter"), at => names[at] == "otter") is some(position) {
+    Console.print("otter is at {position} of {index.size()}")  // otter is at 3 of 4
+  }
+}
+```
+
+If you start with the first record, it moves onto a position that still has an entry, and the next `move` may take the wrong one of the two. Every call succeeds and lookups look right, but records can be lost when the table next grows or cleans itself. To close a gap, the safe order is the opposite one: start with the record that moves into it.
 
 ## Keys that many records share
 This keeps orders in a list, indexed by number and by customer, and deletes one customer's orders.
@@ -121,6 +152,7 @@ fn main() {
 ## Your part
 The index can't see your records, so it can't check these.
 - Give each position at most one entry, even within a batch, and have `hash_of` return the hash that it was added under. If it can't read the record, have it fail, since a made-up hash loses that record. To change a key, call [`change_key`](#changing-a-key). To look up by a second key, use a second index.
+- Only `move` a record to a position that has no entry, so [shift a list](#shifting-a-list) in a safe order.
 - After `:reserved`, store the record before you use the index again, or give the reservation up with `remove(hash, at => at == new_position)`. After `insert_new` or `insert_all`, store the records before you use it again too.
 - Use a hash whose low byte varies, since that's the tag. If strangers choose the keys, use `siphash` with a secret key. A poor hash makes the index slow, but not wrong.
 

@@ -336,7 +336,9 @@ pub inline fn HashIndex.change_key<Position: Number, E>(
   }
 }
 
-// Repairs the entry of one record that moved, to a position that has no entry.
+// Repairs the entry of one record that moved, to a position that has no entry. That isn't checked,
+// and breaking it can lose records later, with no error. So to shift a list up, move its last
+// record first, or use `remap`.
 pub inline fn HashIndex.move(edit self, hash: u64, from: Position, to: Position) fails NotIndexed {
   claim @size() == (old self).size() and @capacity() == (old self).capacity()
   claim if fails { not (old self).has(hash, from) and identical(self, old self) }

@@ -149,6 +149,8 @@ fn main() {
 
 `hash_of` isn't asked about this position, so you can store the new key before the call or after it. If `hash_of` fails, the entry is still under the old hash. So if you stored the key first, make the call again or put the old key back.
 
+That freedom covers only the record being changed, since a cleaning may hash any other. So to change many keys, either change one record at a time, or have `hash_of` give the old hash for each record that's still waiting for its call. Otherwise a cleaning can index a waiting record under its new key, and its own call then fails with `NotIndexed`.
+
 ## Your part
 The index can't see your records, so it can't check these.
 - Give each position at most one entry, even within a batch, and have `hash_of` return the hash that it was added under. If it can't read the record, have it fail, since a made-up hash loses that record. To change a key, call [`change_key`](#changing-a-key). To look up by a second key, use a second index.

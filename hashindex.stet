@@ -288,8 +288,9 @@ pub fn HashIndex.remove_all<Position: Number, E>(
 }
 
 // Indexes a record under its new key in place of its old one, without comparing any record.
-// `hash_of` isn't asked about this position, so you can store the new key before or afterward. If
-// the call fails, the entry is still under the old hash.
+// `hash_of` isn't asked about this position, so you can store the new key before or afterward. For
+// any other record that's still waiting for its call, it has to give the old hash. If the call
+// fails, the entry is still under the old hash.
 pub inline fn HashIndex.change_key<Position: Number, E>(
   edit self,
   position: Position,

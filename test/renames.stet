@@ -1,5 +1,5 @@
 // Renames every record of a full index ten times over, beside an index that's given a removal and
-// then an addition for each.
+// then an addition for each. Then it stores every new name before it makes any of the calls.
 import hashindex { HashIndex }
 import xxh { xxh64 }
 
@@ -23,6 +23,29 @@ fn check_names(index: HashIndex<u32>, names: [Text]) {
       found = index.find(xxh64(name), at => names[at] == name)
       check(found == if round == rounds { position } else { none }, "just the last name is found")
     }
+  }
+}
+
+// The hasher gives the old hash for each record that's still waiting for its call.
+fn rename_after_storing(records: Size, per_name: u32) {
+  var names = List.filled_by(records, at => name_for(u32(at) / per_name, 0))
+  var index = HashIndex<u32>.new(), hashed_waiting = 0
+  old_hashes = names.map(name => xxh64(name))
+  for position, hash in old_hashes { index.insert_new(hash, u32(position), at => old_hashes[at]) }
+
+  names = List.filled_by(records, at => name_for(u32(at) / per_name, 1))
+  for position, name in names {
+    index.change_key(u32(position), old_hashes[position], xxh64(name), at => {
+      hashed_waiting += Int(at > position)
+      if at > position { old_hashes[at] } else { xxh64(names[at]) }
+    })
+  }
+
+  check(hashed_waiting > 0, "a cleaning hashed records that were still waiting")
+  check(index.size() == records and index.capacity() == count, "the table kept its size")
+  for position, name in names {
+    found = index.find(xxh64(name), at => at == position)
+    check(found == u32(position), "each record is found under its new name")
   }
 }
 
@@ -55,4 +78,7 @@ fn main() {
   check_names(index, names)
   check_names(plain, names)
   Console.print("{rounds * count} renames set off {cleanings} cleanings")
+
+  rename_after_storing(100_000, per_name: 100)
+  rename_after_storing(count, per_name: 1)
 }

@@ -44,7 +44,7 @@ fn main() {
 | `swap(first_hash, first, second_hash, second)` | Repairs the entries of two records that traded places. Give their old positions. Fails with `NotIndexed` if either has none. |
 | `remap(new_position)` | Repairs every entry after a sort or a compaction, and removes those that get none. |
 | `clean_up(hash_of)` | Clears deletion markers now, instead of when they fill the table. |
-| `each(visit)` | Visits every position, in no particular order. |
+| `each(visit)` | Visits every position, in no particular order. Like `remap`, it takes [time by the capacity](#size-and-speed). |
 | `size()`, `capacity()`, `deletion_markers()` | Count the entries, how many fit before it grows, and the markers. |
 
 `matches` and `hash_of` may fail, as when they read from a disk, and their errors needn't have the same type. The call then fails with that error, asks about no more records, and leaves the index exactly as it was. You can make the same call again, or any other. If your functions can't fail, they add no failure to handle.
@@ -160,6 +160,8 @@ The index can't see your records, so it can't check these.
 
 ## Size and speed
 The table doubles when you add an entry and live ones already take 13 of every 16 slots. If it's deletion markers that have brought it to 14 of 16, it cleans itself in the same memory. With a good hash, either one hashes only about one record in 50. It never shrinks.
+
+`each` and `remap` take time by the capacity, however few entries remain. So to empty an index, or to take its entries one by one, collect the positions in one visit and then remove them. For 400,000 entries that takes about 0.03 s, where a new visit for each entry takes over a minute.
 
 `insert_all` makes room for its whole batch first. If that takes more than one doubling, it hashes every record that's already indexed, and fills a second table.
 

@@ -392,7 +392,8 @@ pub fn HashIndex.swap(
 }
 
 // Repairs every entry, as after a sort or a compaction, without hashing anything. `new_position` is
-// called once with each old position, and returns none for a record that's gone.
+// called once with each old position, and returns none for a record that's gone. It takes time by
+// the capacity, however few entries remain.
 pub fn HashIndex.remap(edit self, new_position: fn(Position) -> Position?) {
   claim @size() <= (old self).size() and @capacity() == (old self).capacity()
 
@@ -454,6 +455,7 @@ pub fn HashIndex.clean_up<Position: Number, E>(edit self, hash_of: fn(Position) 
 }
 
 // Calls `visit` with each position, in no particular order. It stops at the first call that fails.
+// It takes time by the capacity, however few entries remain, so collect positions in one visit.
 pub fn HashIndex.each<Position: Number, E>(self, visit: fn(Position) fails E) fails E {
   claim if succeeds {
     every slot: Slot {

@@ -16,6 +16,7 @@
 13. After any mix of calls, listing a key gives each of its indexed records that my check accepts exactly once, and nothing that my check rejects. Counting agrees, and removing all takes just those, leaving every other record findable.
 14. A batch goes in whole or not at all, and removing all takes every match or none.
 15. Once I've changed a record's key, it's found under the new key and no longer under the old one, and it still has just one entry. Every other record is found as before.
+16. A cleaning takes time roughly in proportion to the table, however many records share a key, and whether or not `hash_of` can fail. It keeps every record findable.
 
 ## Other rules
 - "Holds only positions" means no keys. A slot also has a tag and one more byte, and each group of 16 slots has two, which save nearly all the hashing.

@@ -186,7 +186,7 @@ Nanoseconds for each call, with names of 40 bytes, on one AMD EPYC core. To repe
 The index of 10 million names takes 103 MB, where the Map's copies of them alone take 400 MB. It doubles by extending its lists, and not by filling a second table.
 
 ### On a crowded key
-The entries of one key lie along one path. The four `_all` calls go along it once, but so does each call on a single entry. Growing hashes nearly every record of a crowded key, and takes time in proportion to them. Cleaning hashes them too, but goes along the path again for each, so ten times as many records under a key take a hundred times as long. Any call that adds an entry can set off a cleaning, once removals have left enough markers.
+The entries of one key lie along one path. The four `_all` calls go along it once, but so does each call on a single entry. Growing and cleaning hash nearly every record of a crowded key. If `hash_of` is right, they take time roughly in proportion to the table, however many records share a key, and whether or not `hash_of` can fail.
 
 [bench/crowded.stet](bench/crowded.stet) measures a million records under ten keys, so 100,000 for each, on one core of a shared Intel Xeon.
 
@@ -199,7 +199,7 @@ The entries of one key lie along one path. The four `_all` calls go along it onc
 | `remove_all` of one key | 4.5 |
 | One `insert_new` | 0.02 |
 | One `find`, `remove` or `move` of a particular record, on average | 0.12 |
-| Cleaning the table | 12,500 |
+| Cleaning the table | 35 |
 
 So to delete many records, repair the index with one `remap`, as the example does, and not with a `move` for each.
 
@@ -240,13 +240,13 @@ Only tested:
 - That a call fails with your function's own error, and asks about no record after that.
 - That `matches` and `visit` are only called at the steps that the proofs count, and that `visit` is given that entry's own position. The rules above on where a search stops, on comparing no entry twice and on `each` rely on this.
 - How many records growing and cleaning hash, and in what order, and that `remap` asks about each position once.
-- That `remove_all` leaves the markers that single removals would, and that loading by batches takes time in proportion to the records.
+- That `remove_all` leaves the markers that single removals would, that loading by batches takes time in proportion to the records, and that cleaning takes time in proportion to the table.
 - That `change_key` leaves the markers that a removal and an addition would, and cleans just when they would.
 - That the table doesn't clean itself before markers fill it, or for a batch that fits beside them.
 - That an addition which cleans the table allocates nothing if your functions can't fail, and that a cleaning takes only 16 bytes for each hashed record if they can.
 - That hashes spread evenly, so that few records are compared, even when you copy entries to another index in the order of `each` or `remap`.
 - That after a cleaning, entries that were removed no longer lengthen a search. That's proved for growing, but for cleaning only when every entry is in the first group that a search for it tries.
 
-The tests also compare the index with a plain search of a list, with good hashes and with ones that all collide, and with a Map on thousands of names. They try other types of position, and functions that wait or answer at random. They fail every read of each call in turn. They replace, move and visit every entry in a full table of 1.7 million. They compare keys that are shared with a plain search too, through every call, and load a million records under anything from one key to a million. They rename every record of a full index ten times over, beside one that's given a removal and an addition for each. They run this page's examples.
+The tests also compare the index with a plain search of a list, with good hashes and with ones that all collide, and with a Map on thousands of names. They try other types of position, and functions that wait or answer at random. They fail every read of each call in turn. They replace, move and visit every entry in a full table of 1.7 million. They compare keys that are shared with a plain search too, through every call, and load a million records under anything from one key to a million. They time the cleaning of large tables whose keys are shared in many ways. They rename every record of a full index ten times over, beside one that's given a removal and an addition for each. They run this page's examples.
 
 `stet add` reports 9 guards and 1 call of `panic`, which are checked at run time, and 2 loops that may not end. The guards are on counters and on where an entry goes as the table grows, the panic is for a table with no free slot, and the loops are those that list and count. In the cases above, proved.stet shows that none of the checks is set off, and that the loops end. Your own build doesn't use those proofs, so `must not panic` rejects code that adds or removes an entry, though `must only panic explicitly` accepts it.

@@ -24,10 +24,12 @@ pub fn Slots.clean<Position: Number, E>(edit self, hash_of: fn(Position) -> u64 
   // If a read can fail, they all come before the first change. This is settled as the caller is
   // built, so one whose `hash_of` can't fail may claim that it never allocates.
   if E is nothing {
-    @sweep(hash_of, skips_far: false)
+    @mark_far_entries()
+    @sweep(hash_of)
   } else {
     far = @read_far_entries(hash_of)
-    @sweep(hash_of, skips_far: true)
+    @mark_far_entries()
+    @sweep(hash_of)
     @place_far_entries(far)
   }
 }
@@ -73,21 +75,43 @@ inline fn Slots.far_lanes(self, group: Size) -> Lanes {
   lanes_where(at => (tags[at] < deleted) & is_too_far(clues[at]))
 }
 
-// Clears the markers and the overflows, and places each displaced entry again. If it skips the far
-// ones, it hashes nothing, and a search may miss them until they've been placed too.
-fn Slots.sweep<Position: Number, E>(
-  edit self,
-  hash_of: fn(Position) -> u64 fails E,
-  skips_far: Bool,
-) fails E {
-  claim never allocates
-  claim if skips_far { succeeds }
-  claim if succeeds { @has_swept(old self, @groups(), skips_far) }
-  claim if succeeds and (old self).is_sound() and (old self).agrees_with(hash_of) {
-    @has_same_entries(old self)
-  }
+// Marks every far entry as waiting. Placing one again gives it a new clue, which ends its wait.
+fn Slots.mark_far_entries(edit self) {
+  claim identical(@tags, old @tags) and identical(@entries, old @entries)
+  claim @live == old @live and @markers == old @markers
+  claim every group in 0..@groups() { is_marked((old @clues)[group], @clues[group]) }
+  claim if (old self).is_sound() { @is_ready_to_sweep() }
 
-  claim if succeeds { Slots.place_again called or @has_no_overflows() }
+  for group in 0..@groups() { mark_far(edit @clues[group]) }
+
+  proof marking_keeps_order(old self, self)
+}
+
+inline fn mark_far(edit clues: [Clue; group_size]) {
+  claim is_marked(old clues, clues)
+
+  for edit clue in clues {
+    clue = if is_too_far(clue) { waiting } else { clue }
+  }
+}
+
+inline fn Slots.is_waiting(self, slot: Slot) -> Bool {
+  require slot.group < @groups()
+
+  @tags[slot.group][slot.lane] < deleted and @clues[slot.group][slot.lane] == waiting
+}
+
+// Clears the markers and the overflows, and places each displaced entry again. If `hash_of` can
+// fail, it skips the far ones and hashes nothing, and a search may miss them until they've been
+// placed too.
+fn Slots.sweep<Position: Number, E>(edit self, hash_of: fn(Position) -> u64 fails E) fails E {
+  spec skips_far = not (E is nothing)
+  spec was_ready = (old self).is_ready_to_sweep()
+
+  claim never allocates
+  claim succeeds and @has_swept(old self, @groups(), skips_far)
+  claim if was_ready and (old self).agrees_with(hash_of) { @has_same_entries(old self) }
+  claim Slots.place_again called or @has_no_overflows()
 
   @clear_markers()
   @overflows.fill(no_overflow)
@@ -96,32 +120,35 @@ fn Slots.sweep<Position: Number, E>(
   for group in 0..@groups() {
     invariant @has_swept(old self, group, skips_far)
     invariant Slots.place_again called or @has_no_overflows()
-    invariant if (old self).is_sound() and (old self).agrees_with(hash_of) {
-      @has_same_entries(old self)
-    }
+    invariant if was_ready and (old self).agrees_with(hash_of) { @has_same_entries(old self) }
 
     proof only_displaced_need_overflows(self, group)
     (tags, clues) = (@tags[group], @clues[group])
     for lane in lanes_where(at => (tags[at] < deleted) & is_displaced(clues[at])) {
       invariant @has_swept(old self, group, skips_far)
       invariant Slots.place_again called or @has_no_overflows()
-      invariant if (old self).is_sound() {
+      invariant if was_ready {
         every at in 0..group_size {
-          if _rest.includes(at) {
-            @tags[group][at] < deleted
-          } else {
-            @is_reachable(group, at) or skips_far and (old self).is_far(group, at)
-          }
+          _rest.includes(at)
+            or @is_reachable(group, at)
+            or skips_far and (old self).is_far(group, at)
         }
       }
 
-      invariant if (old self).is_sound() and (old self).agrees_with(hash_of) {
-        @has_same_entries(old self)
-      }
+      invariant if was_ready and (old self).agrees_with(hash_of) { @has_same_entries(old self) }
 
-      if skips_far and is_too_far(@clues[group][lane]) { continue }
-      proof count_is_positive(self, :copy_of(@entries[group][lane]))
-      @place_again(Slot { group, lane }, hash_of)
+      // An entry may have left with the rest of its key, since the loop began.
+      (slot, tag) = (Slot { group, lane }, @tags[group][lane])
+      if tag >= deleted { continue }
+      if retrace(group, @clues[group][lane], @groups()) is some(home) {
+        var probe = copy home
+        @place_again(slot, edit probe, tag, @entries[group][lane])
+      } else if E is nothing {
+        if not @is_waiting(slot) { continue }
+        proof every_slot_agrees(old self, self, hash_of)
+        hash = hash_of(@position(slot))
+        @place_far(slot, hash, (_, position) => hash_of(position) == hash)
+      }
     }
   }
 }
@@ -136,19 +163,109 @@ fn Slots.place_far_entries(edit self, far: [FarEntry]) {
     @is_in_order() and @count(:marker) == 0 and @count(:entry) == @live
   }
 
-  claim if was_swept and (old self).has_hashes(far) { @has_same_entries(old self) }
+  claim if was_swept and (old self).has_waiting_hashes(far) { @has_same_entries(old self) }
   claim Slots.place_again called or identical(self, old self)
 
   for at, entry in far {
     invariant @groups() == (old self).groups() and @live == old @live and @markers == old @markers
     invariant Slots.place_again called or identical(self, old self)
     invariant if was_swept { @awaits(far, at) }
-    invariant if was_swept and (old self).has_hashes(far) {
-      @has_same_entries(old self)
-        and every later in at..far.size { @entry(far[later].slot()).hash == far[later].hash }
+    invariant if was_swept and (old self).has_waiting_hashes(far) {
+      @has_same_entries(old self) and @has_waiting_hashes(far)
     }
 
-    @place_again(entry.slot(), _ => entry.hash)
+    if @is_waiting(entry.slot()) {
+      @place_far(entry.slot(), entry.hash, (slot, _) => listed_hash(far, slot) == entry.hash)
+    }
+  }
+}
+
+// An entry stays in its slot while it waits, so the slot's number finds its hash.
+fn listed_hash(far: [FarEntry], slot: Slot) -> u64? {
+  claim if result is some(hash) {
+    any entry in far { entry.slot() == slot and entry.hash == hash }
+  }
+
+  number = slot.group * group_size + slot.lane
+  entry = try far.get(far.partition_point(other => other.number < number))
+  if entry.number == number { entry.hash } else { none }
+}
+
+// On a path of up to this many strides, it's as quick for each entry to start from home.
+const crowded_path = 64
+
+// Places a waiting entry again. If its key is crowded, the key's other entries follow it, since the
+// time would go up with the square of their number if they all started from home. `has_hash` says
+// whether another waiting entry has this one's hash.
+inline fn Slots.place_far<Position: Number, E>(
+  edit self,
+  slot: Slot,
+  hash: u64,
+  has_hash: fn(Slot, Position) -> Bool fails E,
+) fails E {
+  require slot.group < @groups()
+  claim @groups() == (old self).groups() and @live == old @live and @markers == old @markers
+  claim Slots.place_again called
+  claim if succeeds and (old self).is_live(slot) {
+    @has_placed_waiting(old self) and @is_reachable(slot.group, slot.lane)
+  }
+
+  claim if succeeds
+      and (old self).is_live(slot)
+      and (old self).entry(slot).hash == hash
+      and (old self).accepts_only(hash, has_hash) {
+    @has_same_entries(old self)
+  }
+
+  tag = @tags[slot.group][slot.lane]
+  var probe = Probe(hash, @groups())
+  @place_again(slot, edit probe, tag_of(hash), Entry(hash, @position(slot)))
+
+  // A hash with another tag is a wrong one, whose path could take a whole lap to reach the slot.
+  if probe.stride >= crowded_path and tag == tag_of(hash) { @gather(hash, slot.group, has_hash) }
+}
+
+// Places a key's waiting entries again, in one trip along its path. With the overflows cleared,
+// nothing says where they end, so it goes twice as far as a group that had one. If there are more,
+// the next trip is over twice as long, so the trips together take time in proportion to the path.
+fn Slots.gather<Position: Number, E>(
+  edit self,
+  hash: u64,
+  halfway: Size,
+  has_hash: fn(Slot, Position) -> Bool fails E,
+) fails E {
+  spec is_right = (old self).accepts_only(hash, has_hash)
+
+  claim @groups() == (old self).groups() and @live == old @live and @markers == old @markers
+  claim if succeeds { @has_placed_waiting(old self) }
+  claim if succeeds and is_right { @has_same_entries(old self) }
+
+  // The entries are taken from the reader's group, and the search for room resumes at the writer's.
+  var reader = Probe(hash, @groups()), writer = copy reader, end = @groups()
+  while reader.stride < end {
+    invariant end <= @groups() and reader.group < @groups() and reader.is_on_path(hash, @groups())
+    invariant @groups() == (old self).groups() and @live == old @live and @markers == old @markers
+    invariant @can_write(hash, writer) and writer.stride <= reader.stride
+    invariant @has_placed_waiting(old self)
+    invariant if is_right { @has_same_entries(old self) }
+    decreases @groups() - reader.stride
+
+    proof no_group_comes_twice(hash, reader.stride, @groups())
+    if reader.group == halfway { end = min(2 * reader.stride, end) }
+    for lane in lanes_with(@tags[reader.group], tag_of(hash)) {
+      invariant @groups() == (old self).groups() and @live == old @live and @markers == old @markers
+      invariant @can_write(hash, writer) and writer.stride <= reader.stride
+      invariant @has_placed_waiting(old self)
+      invariant if is_right { @has_same_entries(old self) }
+
+      slot = Slot { group: reader.group, lane }
+      proof slot_is_counted(old self, slot)
+      if @is_waiting(slot) and has_hash(slot, @position(slot)) {
+        @place_again(slot, edit writer, tag_of(hash), Entry(hash, @position(slot)))
+      }
+    }
+
+    reader.advance(@groups())
   }
 }
 
@@ -175,27 +292,35 @@ inline fn unmark(edit tags: Group) {
   }
 }
 
-// Takes an entry out, and puts it in the first free slot on its path.
-inline fn Slots.place_again<Position: Number, E>(
+// Takes the slot's entry out, and puts this one in the first free slot from the probe on. That's no
+// further along the path than the slot was.
+inline fn Slots.place_again(
   edit self,
   slot: Slot,
-  hash_of: fn(Position) -> u64 fails E,
-) fails E {
-  spec was_labeled =
-    (old self).byte(slot) < deleted and (old self).is_labeled(slot.group, slot.lane)
-  spec moved = (old self).entry(slot)
+  edit probe: Probe,
+  tag: u8,
+  entry: Entry<Position>,
+) {
+  spec limit = strides_to(entry.hash, slot.group, (old self).groups())
+  spec can_move = (old self).is_live(slot)
+    and tag == tag_of(entry.hash)
+    and can_resume(old @tags, old @overflows, entry.hash, old probe)
+    and old probe.stride <= limit
 
-  require slot.group < @groups()
+  require slot.group < @groups(), probe.group < @groups(), probe.stride < @groups()
   claim @groups() == (old self).groups() and @live == old @live and @markers == old @markers
-  claim if not is_too_far((old @clues)[slot.group][slot.lane]) { succeeds }
-  claim if succeeds and was_labeled { @has_placed_again(old self, slot) }
-  claim if succeeds and was_labeled and moved.agrees_with(hash_of) { @has_same_entries(old self) }
+  claim probe.group < @groups() and probe.stride < @groups() and probe.turns == old probe.turns
+  claim if can_move { @has_placed_again(old self, slot) }
+  claim if can_move {
+    can_resume(@tags, @overflows, entry.hash, probe) and probe.stride <= limit
+  }
 
-  (tag, entry) = (@tags[slot.group][slot.lane], @entries[slot.group][slot.lane])
+  claim if can_move and probe.has_all_turns() { @has_placed_waiting(old self) }
+  claim if can_move and entry == (old self).entry(slot) { @has_same_entries(old self) }
+
   @tags[slot.group][slot.lane] = empty
   proof one_slot_changes_counts(old self, self, slot)
-  _ = match retrace(slot.group, @clues[slot.group][slot.lane], @groups()) {
-    some(home) => @place(home, tag, entry)
-    none => @place_by_hash(hash_of(entry.position), entry.position)
-  }
+  proof reach_follows_strides(@overflows, entry.hash)
+  prove if can_move { can_resume(@tags, @overflows, entry.hash, probe) }
+  _ = @place_from(edit probe, tag, entry)
 }

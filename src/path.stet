@@ -31,7 +31,7 @@ fn scaled(bits: u64, count: Size) -> Size {
 pub inline fn Probe.new(hash: u64, groups: Size) -> Probe {
   require groups > 0
   claim result.group < groups and result.stride == 0
-  claim result.is_on_path(hash, groups)
+  claim result.is_on_path(hash, groups) and result.has_all_turns()
 
   bits = mixed(hash)
   spare_bits = bits *% u64(groups)
@@ -67,6 +67,10 @@ pub inline fn is_displaced(clue: Clue) -> Bool { clue >= one_stride }
 
 // The entry has come too far for its clue to tell its home.
 pub inline fn is_too_far(clue: Clue) -> Bool { clue >= max_strides * one_stride }
+
+// A cleaning gives this clue to each far entry that it has yet to place again. It says that the
+// entry is too far and has no turns, which is safe, since a far entry's turns are never used.
+pub const waiting: Clue = max_strides * one_stride + next_turn
 
 inline fn turns_of(clue: Clue) -> Turns { clue % one_stride }
 
@@ -205,6 +209,9 @@ pub spec fn Probe.is_on_path(self, hash: u64, groups: Int) -> Bool {
     and @group == group_at(hash, @stride, groups)
     and turns_fit(@turns, spare_of(hash, groups))
 }
+
+// It was made from a hash, and not retraced after a doubling, so its end mark is the lowest bit.
+pub spec fn Probe.has_all_turns(self) -> Bool { @turns % 2 == 1 }
 
 // Whether a clue is true of an entry that has this hash, and is in this group.
 pub spec fn clue_fits(clue: Clue, group: Int, hash: u64, groups: Int) -> Bool {

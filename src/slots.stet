@@ -26,7 +26,7 @@ import ./group {
 import ./path {
   Clue, Probe, Turns, clue_fits, goes_to_upper_half, group_at, has_turn, is_displaced, is_too_far,
   later_turns, no_group_comes_twice, probe_leaves_true_clue, retrace, retrace_doubled, scattered,
-  scattering_undoes_itself, split_leaves_true_clue, strides_to,
+  scattering_undoes_itself, split_leaves_true_clue, strides_to, waiting, waiting_fits_anywhere,
 }
 
 // Only the position takes any memory. The hash that it was added under is there for the proofs.
@@ -196,6 +196,7 @@ inline fn find_room(
   require start.group < tags.size, start.stride < tags.size
   claim if result is some((probe, _)) { probe.group < tags.size and probe.stride < tags.size }
   claim if result is some((probe, lane)) { tags[probe.group][lane] >= deleted }
+  claim if result is some((probe, _)) { probe.turns == start.turns }
   claim only_gained(old overflows, overflows)
   claim every group in 0..tags.size {
     is_full(tags[group]) or overflows[group] == (old overflows)[group]
@@ -213,6 +214,7 @@ inline fn find_room(
 
   var probe = start
   loop {
+    invariant probe.turns == start.turns
     invariant every hash: u64 {
       if can_resume(tags, old overflows, hash, start) and tag == tag_of(hash) {
         can_resume(tags, overflows, hash, probe)
@@ -251,6 +253,7 @@ inline fn Slots.place_from(edit self, edit probe: Probe, tag: u8, entry: Entry<P
     @has_placed(old self, entry, result) and can_resume(@tags, @overflows, entry.hash, probe)
   }
 
+  claim probe.turns == old probe.turns and @has_written_at(old self, probe)
   claim if tag < deleted { @has_only_filled(old self) }
   claim if (old self).is_sound() and result == deleted { @markers > 0 }
 

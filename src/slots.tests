@@ -186,6 +186,69 @@ test "cleaning leaves no overflow unless an entry that remains had passed that g
   }
 }
 
+// How many strides each position's entry is from its home.
+fn strides_from_home(slots: Slots<Int>, hashes: [u64]) -> Map<Int, Int> {
+  var strides = Map<Int, Int>()
+  for group, tags in slots.tags {
+    for lane in live_lanes(tags) {
+      position = slots.position(Slot { group, lane })
+      var probe = Probe(hashes[position], slots.groups())
+      while probe.group != group { probe.advance(slots.groups()) }
+      strides[position] = probe.stride
+    }
+  }
+
+  strides
+}
+
+// A few keys with two tags fill the table, so their paths cross, and are long enough to be
+// gathered. Then a run of positions goes, and some others.
+fn with_long_paths(edit rng: random.Rng) -> (Slots<Int>, List<u64>) {
+  (first_hash, hash_count) = (u64(rng.below(1 << 40)), 1 + rng.below(3))
+  hashes = List.filled_by(128 * 14, _ => first_hash + 128 * u64(rng.below(hash_count)))
+  var slots = Slots<Int>.new(128)
+  for position, hash in hashes { slots.add(hash, position) }
+
+  (gap, width) = (rng.below(hashes.size), rng.below(400))
+  slots.remap(at => if gap <= at < gap + width or rng.below(20) == 0 { none } else { at })
+  (slots, hashes)
+}
+
+test "cleaning long paths keeps every entry, and takes none further from home" (
+  seed: u64,
+  can_fail: Bool,
+) {
+  var rng = random.new(seed)
+  var (slots, hashes) = with_long_paths(edit rng)
+  (before, needed) = (strides_from_home(slots, hashes), needed_overflows(slots, hashes))
+  clean(edit slots, can_fail, at => hashes[at])
+
+  check_counts(slots)
+  expect slots.markers == 0 and slots.live == before.size
+  for position, strides in strides_from_home(slots, hashes) { expect strides <= before[position] }
+  for hash in Set.of(hashes) {
+    expect slots.sorted_positions(slots.find_all(hash, at => hashes[at] == hash))
+      == before.keys().filter(at => hashes[at] == hash).sorted()
+  }
+
+  for group, overflow in slots.overflows {
+    for tag in u8(0)..16 { expect needed[group].has(tag) or not overflow.has(tag) }
+  }
+}
+
+test "cleaning long paths loses no position, though the hashes are given at random" (
+  seed: u64,
+  can_fail: Bool,
+) {
+  var rng = random.new(seed)
+  var (slots, hashes) = with_long_paths(edit rng)
+  before = walk_order(edit slots, false).sorted()
+  clean(edit slots, can_fail, at => if rng.below(4) == 0 { hashes[at] + 128 } else { hashes[at] })
+
+  check_counts(slots)
+  expect slots.markers == 0 and walk_order(edit slots, false).sorted() == before
+}
+
 test "a search stops at the first group that its tag never passed" {
   // These all have the tag 0, and are too few to fill any group.
   var slots = Slots<Int>.new(8)

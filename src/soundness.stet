@@ -270,6 +270,18 @@ spec fn Slots.has_placed(
     }
 }
 
+// Any slot that has changed is in the probe's group, and has its clue.
+spec fn Slots.has_written_at(self, before: Slots<Position>, probe: Probe) -> Bool {
+  opaque
+
+  @groups() == before.groups() and every group in 0..@groups() {
+    every lane in 0..group_size {
+      @is_same_at(before, group, lane)
+        or group == probe.group and @clues[group][lane] == probe.clue()
+    }
+  }
+}
+
 // It holds the same entries as `other`, and this one too.
 pub spec fn Slots.has_one_more(self, other: Slots<Position>, extra: Entry<Position>) -> Bool {
   every entry: Entry<Position> {

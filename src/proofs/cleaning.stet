@@ -8,13 +8,36 @@ spec fn Slots.is_far(self, group: Int, lane: Int) -> Bool {
   @tags[group][lane] < deleted and is_too_far(@clues[group][lane])
 }
 
+spec fn is_marked(before: [Clue; group_size], after: [Clue; group_size]) -> Bool {
+  every lane in 0..group_size {
+    after[lane] == if is_too_far(before[lane]) { waiting } else { before[lane] }
+  }
+}
+
+spec fn Slots.is_ready_to_sweep(self) -> Bool {
+  @is_sound() and every group in 0..@groups() {
+    every lane in 0..group_size {
+      if @is_far(group, lane) { @clues[group][lane] == waiting }
+    }
+  }
+}
+
+proof fn marking_keeps_order<Position: Number>(before: Slots<Position>, after: Slots<Position>) {
+  require identical(after.tags, before.tags), identical(after.entries, before.entries)
+  require identical(after.overflows, before.overflows)
+  require every group in 0..after.groups() { is_marked(before.clues[group], after.clues[group]) }
+  claim if before.is_in_order() { after.is_in_order() }
+
+  waiting_fits_anywhere(after.groups())
+}
+
 // An entry can only be out of reach if it hasn't moved, and the sweep has skipped it or has yet to
 // come to its group.
 spec fn Slots.has_swept(self, before: Slots<Position>, done: Int, skips_far: Bool) -> Bool {
   @groups() == before.groups()
     and @live == before.live
     and @markers == 0
-    and if before.is_sound() {
+    and if before.is_ready_to_sweep() {
       @count(:marker) == 0 and @count(:entry) == @live and every group in 0..@groups() {
         every lane in 0..group_size {
           @is_labeled(group, lane)
@@ -61,16 +84,60 @@ spec fn Slots.has_hashes(self, far: [FarEntry]) -> Bool {
   }
 }
 
-// The table would be sound, but that the list's entries from `first` on may be out of reach.
+// The same, but only for the entries that are still waiting.
+spec fn Slots.has_waiting_hashes(self, far: [FarEntry]) -> Bool {
+  every entry in far {
+    if @is_live(entry.slot()) and @is_waiting(entry.slot()) {
+      @entry(entry.slot()).hash == entry.hash
+    }
+  }
+}
+
+// The table would be sound, but that the list's entries from `first` on may be out of reach while
+// they wait.
 spec fn Slots.awaits(self, far: [FarEntry], first: Int) -> Bool {
-  @count(:marker) == 0
-    and @count(:entry) == @live
-    and are_in_order(far)
-    and (every at in max(first, 0)..far.size { @is_live(far[at].slot()) })
+  @count(:marker) == 0 and @count(:entry) == @live and every group in 0..@groups() {
+    every lane in 0..group_size {
+      @is_labeled(group, lane)
+        and (@is_reachable(group, lane)
+          or @clues[group][lane] == waiting and is_listed(far, first, group, lane))
+    }
+  }
+}
+
+// Of the waiting entries, `has_hash` accepts none that was added under another hash.
+spec fn Slots.accepts_only<Position: Number, E>(
+  self,
+  hash: u64,
+  has_hash: fn(Slot, Position) -> Bool fails E,
+) -> Bool {
+  every slot: Slot {
+    if @is_live(slot) and @is_waiting(slot) and has_hash(slot, @position(slot)) returns true {
+      @entry(slot).hash == hash
+    }
+  }
+}
+
+// A search for room can resume at the probe, and the entry that it places won't seem to be waiting.
+spec fn Slots.can_write(self, hash: u64, probe: Probe) -> Bool {
+  probe.group < @groups()
+    and probe.stride < @groups()
+    and probe.has_all_turns()
+    and can_resume(@tags, @overflows, hash, probe)
+}
+
+// Some entries have been placed again, and have spoiled nothing. Any that's still waiting or out of
+// reach hasn't moved.
+spec fn Slots.has_placed_waiting(self, before: Slots<Position>) -> Bool {
+  @groups() == before.groups()
+    and @count(:marker) <= before.count(:marker)
+    and @count(:entry) == before.count(:entry)
     and every group in 0..@groups() {
       every lane in 0..group_size {
-        @is_labeled(group, lane)
-          and (@is_reachable(group, lane) or is_listed(far, first, group, lane))
+        is_waiting = @tags[group][lane] < deleted and @clues[group][lane] == waiting
+        (if before.is_labeled(group, lane) { @is_labeled(group, lane) })
+          and (if before.is_reachable(group, lane) { @is_reachable(group, lane) })
+          and (if is_waiting or not @is_reachable(group, lane) { @is_same_at(before, group, lane) })
       }
     }
 }

@@ -8,6 +8,21 @@ pub proof fn slot_is_counted<Position: Number>(slots: Slots<Position>, slot: Slo
   }
 }
 
+// However its entries have moved, each slot holds one that `hash_of` is right about.
+proof fn every_slot_agrees<Position: Number, E>(
+  before: Slots<Position>,
+  after: Slots<Position>,
+  hash_of: fn(Position) -> u64 fails E,
+) {
+  claim every slot: Slot {
+    if before.agrees_with(hash_of) and after.has_same_entries(before) and after.is_live(slot) {
+      before.count(:copy_of(after.entry(slot))) > 0 and after.entry(slot).agrees_with(hash_of)
+    }
+  } by {
+    slot_is_counted(after, slot)
+  }
+}
+
 // One of the slots that hold this entry.
 pub spec fn Slots.slot_with(self, entry: Entry<Position>) -> Slot {
   opaque

@@ -7,6 +7,13 @@ pub proof fn probe_leaves_true_clue(probe: Probe, hash: u64, groups: Int) {
   claim clue_fits(probe.clue(), probe.group, hash, groups)
 }
 
+pub proof fn waiting_fits_anywhere(groups: Int) {
+  require groups > 0
+  claim every hash: u64 {
+    every group in 0..groups { clue_fits(waiting, group, hash, groups) }
+  }
+}
+
 // When the table doubles, an entry that was at home is at home in the half that its clue names.
 pub proof fn split_leaves_true_clue(clue: Clue, group: Int, hash: u64, groups: Int) {
   require groups > 0

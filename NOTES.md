@@ -42,4 +42,4 @@
 - If the entries and a batch together exceed the capacity, the table grows to the smallest that holds them. Otherwise it's cleaned first if they and the markers would exceed 14 of every 16 slots. Otherwise nothing is hashed.
 - Loading by one batch for each key takes time roughly in proportion to the records, growth included, however many share a key.
 - Growing hashes a record at most once, in the order of their positions, however many doublings it takes. Cleaning hashes them in any order, and may hash one more than once if `hash_of` can't fail.
-- Copying entries to another index in the order that `each` or `remap` visits them doesn't make them pile up there.
+- Copying entries to another index in the order that `each` or `remap` visits them doesn't make them pile up there, even if they're samples of many indexes that hold different keys.

@@ -163,6 +163,8 @@ The table doubles when you add an entry and live ones already take 13 of every 1
 
 `each` and `remap` take time by the capacity, however few entries remain. So to empty an index, or to take its entries one by one, collect the positions in one visit and then remove them. For 400,000 entries that takes about 0.03 s, where a new visit for each entry takes over a minute.
 
+The order of `each` and `remap` depends on the hashes that an index has been given, so the same calls give the same order on every run, and adding an entry may change all of it. Entries that you copy in that order spread out in the new index, even if they're the first few of many indexes that hold different keys. Some cost remains, since entries are visited a group of up to 16 at a time, and those can stay neighbors. With the first 100 from each of 1,000 indexes of 100,000, growing hashes about 16,000 records where other keys take 2,000, and a lookup compares 1.08 records where other keys take 1.03.
+
 `insert_all` makes room for its whole batch first. If that takes more than one doubling, it hashes every record that's already indexed, and fills a second table.
 
 If a function that you give the call can fail, a cleaning gets all its hashes before it changes anything. That takes 16 bytes for each record that it hashes, until the call ends, and nothing for the other entries. Otherwise a cleaning allocates nothing.
@@ -244,7 +246,7 @@ Only tested:
 - That `change_key` leaves the markers that a removal and an addition would, and cleans just when they would.
 - That the table doesn't clean itself before markers fill it, or for a batch that fits beside them.
 - That an addition which cleans the table allocates nothing if your functions can't fail, and that a cleaning takes only 16 bytes for each hashed record if they can.
-- That hashes spread evenly, so that few records are compared, even when you copy entries to another index in the order of `each` or `remap`.
+- That hashes spread evenly, so that few records are compared, even when you copy entries from one index or many in the order of `each` or `remap`, and that the same calls give the same order.
 - That after a cleaning, entries that were removed no longer lengthen a search. That's proved for growing, but for cleaning only when every entry is in the first group that a search for it tries.
 
 The tests also compare the index with a plain search of a list, with good hashes and with ones that all collide, and with a Map on thousands of names. They try other types of position, and functions that wait or answer at random. They fail every read of each call in turn. They replace, move and visit every entry in a full table of 1.7 million. They compare keys that are shared with a plain search too, through every call, and load a million records under anything from one key to a million. They time the cleaning of large tables whose keys are shared in many ways. They rename every record of a full index ten times over, beside one that's given a removal and an addition for each. They run this page's examples.

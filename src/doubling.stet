@@ -63,6 +63,7 @@ pub fn Slots.rebuild<Position: Number, E>(
   var larger = Slots<Position>.new(groups)
   larger.place_hashed(entries, hashes)
   larger.live = @live
+  larger.history = @history
   self = larger
 }
 

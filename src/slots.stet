@@ -45,6 +45,8 @@ pub type Slots<Position: Number> {
   pub readonly entries: List<[Entry<Position>; group_size]>,
   pub readonly live: Size,
   pub readonly markers: Size,
+  // A digest of every hash that has been added, which chooses where a walk starts.
+  history: u64,
 }
   where tags.size.is_power_of_two()
     and overflows.size == tags.size
@@ -70,6 +72,7 @@ pub fn Slots.new(groups: Size) -> Slots<Position> {
     entries: List.filled(groups, [unused; group_size]),
     live: 0,
     markers: 0,
+    history: 0,
   }
 }
 
@@ -281,7 +284,7 @@ inline fn Slots.place_by_hash(edit self, hash: u64, position: Position) -> u8 {
 pub inline fn Slots.add(edit self, hash: u64, position: Position) {
   claim @has_added(old self, Entry(hash, position))
 
-  @count_entry(@place_by_hash(hash, position))
+  @count_new_entry(hash, @place_by_hash(hash, position))
 }
 
 // Adds an entry for each position, in one trip along the hash's path. They all have to fit.
@@ -293,7 +296,7 @@ pub inline fn Slots.add_all(edit self, hash: u64, positions: [Position]) {
     invariant can_resume(@tags, @overflows, hash, probe)
     invariant @has_added_all(old self, hash, positions[..at])
 
-    @count_entry(@place_from(edit probe, tag_of(hash), Entry(hash, position)))
+    @count_new_entry(hash, @place_from(edit probe, tag_of(hash), Entry(hash, position)))
   }
 }
 
@@ -314,8 +317,15 @@ pub inline fn Slots.add_if_plainly_new(edit self, hash: u64, position: Position)
   lane = free_lanes(tags).lowest() else return false
   proof search_starts_at_home(@overflows, hash)
   proof probe_leaves_true_clue(home, hash, @groups())
-  @count_entry(@write(home, lane, tag, Entry(hash, position)))
+  @count_new_entry(hash, @write(home, lane, tag, Entry(hash, position)))
   true
+}
+
+inline fn Slots.count_new_entry(edit self, hash: u64, replaced: u8) {
+  @count_entry(replaced)
+
+  // The factor is odd, so no run of later hashes can wipe out the earlier ones.
+  @history = @history *% 0x2545_f491_4f6c_dd1d +% hash
 }
 
 inline fn Slots.count_entry(edit self, replaced: u8) {

@@ -23,6 +23,10 @@ test "doubling keeps every entry" {
   for position in 0..100 { expect larger.find(7, at => at == position) is not none }
 }
 
+fn positions_by_slot(slots: Slots<Int>) -> List<List<Int>> {
+  slots.entries.map(entries => entries.map(entry => entry.position))
+}
+
 test "placing hashed entries puts each where a search for room from its home would" (seed: u64) {
   var rng = random.new(seed), resumed = Slots<Int>.new(64), plain = Slots<Int>.new(64)
   hash_count = 1 + rng.below(6)
@@ -32,7 +36,7 @@ test "placing hashed entries puts each where a search for room from its home wou
 
   expect resumed.tags == plain.tags and resumed.clues == plain.clues
   expect resumed.overflows == plain.overflows
-  expect walk_order(edit resumed, false) == walk_order(edit plain, false)
+  expect positions_by_slot(resumed) == positions_by_slot(plain)
 }
 
 fn erase_position(edit slots: Slots<Int>, hash: u64, position: Int) {

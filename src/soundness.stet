@@ -151,18 +151,21 @@ pub spec fn Slots.is_live(self, slot: Slot) -> Bool {
 }
 
 // The step at which a walk over the table takes this group.
-spec fn step_for(group: Size, groups: Size) -> Int {
+spec fn step_for(group: Size, start: Size, groups: Size) -> Int {
   opaque
 
-  require groups > 0
+  require start < groups
   claim 0 <= result < groups
 
-  scattered(group, groups)
+  place = scattered(group, groups)
+  if place >= start { place - start } else { place + groups - start }
 }
 
 // A walk that has come to this step has already been to the slot.
-spec fn Slots.is_walked(self, slot: Slot, step: Int) -> Bool {
-  step_for(slot.group, @groups()) < step
+spec fn Slots.is_walked(self, slot: Slot, start: Size, step: Int) -> Bool {
+  require start < @groups()
+
+  step_for(slot.group, start, @groups()) < step
 }
 
 // What a slot may be counted as.

@@ -5,21 +5,32 @@ part of slots
 // How many steps ahead a walk fetches its groups into the cache.
 const lookahead = 16
 
+// Where in the scattered order a walk starts. Tables with different keys start at different places,
+// or else the first entries of each would have the same few homes in a table that they're copied
+// to.
+inline fn Slots.walk_start(self) -> Size {
+  claim result < @groups()
+
+  Probe(@history, @groups()).group
+}
+
 // Returns the group that a walk over the table takes at this step. Taking its neighbors too would
 // be faster, but their entries would all have one home in a smaller table that they're copied to.
-inline fn Slots.group_for(self, step: Size) -> Size {
-  require step < @groups()
+inline fn Slots.group_for(self, start: Size, step: Size) -> Size {
+  require start < @groups(), step < @groups()
   claim result < @groups()
   claim every group in 0..@groups() {
-    (group == result) == (step_for(group, @groups()) == step)
+    (group == result) == (step_for(group, start, @groups()) == step)
   } by {
     scattering_undoes_itself(group, @groups())
   }
 
-  upcoming = scattered(step + lookahead, @groups())
+  place = if start + step < @groups() { start + step } else { start + step - @groups() }
+  proof scattering_undoes_itself(place, @groups())
+  upcoming = scattered(place + lookahead, @groups())
   @tags.prefetch(upcoming)
   @entries.prefetch(upcoming)
-  scattered(step, @groups())
+  scattered(place, @groups())
 }
 
 pub fn Slots.each<Position: Number, E>(self, visit: fn(Position) fails E) fails E {
@@ -28,12 +39,13 @@ pub fn Slots.each<Position: Number, E>(self, visit: fn(Position) fails E) fails 
     every slot: Slot { Slots.visit_slot(_, slot).calls.size == Int(@is_live(slot)) }
   }
 
+  start = @walk_start()
   for step in 0..@groups() {
     invariant every slot: Slot {
-      Slots.visit_slot(_, slot).calls.size == Int(@is_live(slot) and @is_walked(slot, step))
+      Slots.visit_slot(_, slot).calls.size == Int(@is_live(slot) and @is_walked(slot, start, step))
     }
 
-    group = @group_for(step)
+    group = @group_for(start, step)
     for lane in live_lanes(@tags[group]) {
       invariant every left in 0..group_size {
         if _rest.includes(left) { @tags[group][left] < deleted }
@@ -43,7 +55,7 @@ pub fn Slots.each<Position: Number, E>(self, visit: fn(Position) fails E) fails 
         is_done = if slot.group == group {
           not _rest.includes(slot.lane)
         } else {
-          @is_walked(slot, step)
+          @is_walked(slot, start, step)
         }
 
         Slots.visit_slot(_, slot).calls.size == Int(@is_live(slot) and is_done)
@@ -64,17 +76,18 @@ pub fn Slots.remap(edit self, new_position: fn(Position) -> Position?) {
   claim @has_kept_sound(old self)
   claim every slot: Slot { @has_remapped(old self, slot, new_position) }
 
+  start = @walk_start()
   for step in 0..@groups() {
     invariant @has_kept_sound(old self)
     invariant every slot: Slot {
-      if @is_walked(slot, step) {
+      if @is_walked(slot, start, step) {
         @has_remapped(old self, slot, new_position)
       } else {
         @has_left(old self, slot)
       }
     }
 
-    @remap_group(@group_for(step), new_position)
+    @remap_group(@group_for(start, step), new_position)
   }
 }
 

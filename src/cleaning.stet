@@ -146,8 +146,7 @@ fn Slots.sweep<Position: Number, E>(edit self, hash_of: fn(Position) -> u64 fail
       } else if E is nothing {
         if not @is_waiting(slot) { continue }
         proof every_slot_agrees(old self, self, hash_of)
-        hash = hash_of(@position(slot))
-        @place_far(slot, hash, (_, position) => hash_of(position) == hash)
+        @place_far(slot, hash_of, _ => true)
       }
     }
   }
@@ -175,7 +174,7 @@ fn Slots.place_far_entries(edit self, far: [FarEntry]) {
     }
 
     if @is_waiting(entry.slot()) {
-      @place_far(entry.slot(), entry.hash, (slot, _) => listed_hash(far, slot) == entry.hash)
+      @place_far(entry.slot(), _ => entry.hash, slot => listed_hash(far, slot) == entry.hash)
     }
   }
 }
@@ -195,34 +194,36 @@ fn listed_hash(far: [FarEntry], slot: Slot) -> u64? {
 const crowded_path = 64
 
 // Places a waiting entry again. If its key is crowded, the key's other entries follow it, since the
-// time would go up with the square of their number if they all started from home. `has_hash` says
-// whether another waiting entry has this one's hash.
+// time would go up with the square of their number if they all started from home. `hash_of` is only
+// asked about this entry, and the other waiting ones that `can_hash` accepts.
 inline fn Slots.place_far<Position: Number, E>(
   edit self,
   slot: Slot,
-  hash: u64,
-  has_hash: fn(Slot, Position) -> Bool fails E,
+  hash_of: fn(Position) -> u64 fails E,
+  can_hash: fn(Slot) -> Bool,
 ) fails E {
   require slot.group < @groups()
   claim @groups() == (old self).groups() and @live == old @live and @markers == old @markers
-  claim Slots.place_again called
+  claim if succeeds { Slots.place_again called }
   claim if succeeds and (old self).is_live(slot) {
     @has_placed_waiting(old self) and @is_reachable(slot.group, slot.lane)
   }
 
   claim if succeeds
       and (old self).is_live(slot)
-      and (old self).entry(slot).hash == hash
-      and (old self).accepts_only(hash, has_hash) {
+      and (old self).entry(slot).agrees_with(hash_of)
+      and (old self).waiting_entries_agree(hash_of, can_hash) {
     @has_same_entries(old self)
   }
 
-  tag = @tags[slot.group][slot.lane]
+  (tag, hash) = (@tags[slot.group][slot.lane], hash_of(@position(slot)))
   var probe = Probe(hash, @groups())
   @place_again(slot, edit probe, tag_of(hash), Entry(hash, @position(slot)))
 
   // A hash with another tag is a wrong one, whose path could take a whole lap to reach the slot.
-  if probe.stride >= crowded_path and tag == tag_of(hash) { @gather(hash, slot.group, has_hash) }
+  if probe.stride >= crowded_path and tag == tag_of(hash) {
+    @gather(hash, slot.group, hash_of, can_hash)
+  }
 }
 
 // Places a key's waiting entries again, in one trip along its path. With the overflows cleared,
@@ -232,9 +233,10 @@ fn Slots.gather<Position: Number, E>(
   edit self,
   hash: u64,
   halfway: Size,
-  has_hash: fn(Slot, Position) -> Bool fails E,
+  hash_of: fn(Position) -> u64 fails E,
+  can_hash: fn(Slot) -> Bool,
 ) fails E {
-  spec is_right = (old self).accepts_only(hash, has_hash)
+  spec is_right = (old self).waiting_entries_agree(hash_of, can_hash)
 
   claim @groups() == (old self).groups() and @live == old @live and @markers == old @markers
   claim if succeeds { @has_placed_waiting(old self) }
@@ -260,7 +262,7 @@ fn Slots.gather<Position: Number, E>(
 
       slot = Slot { group: reader.group, lane }
       proof slot_is_counted(old self, slot)
-      if @is_waiting(slot) and has_hash(slot, @position(slot)) {
+      if @is_waiting(slot) and can_hash(slot) and hash_of(@position(slot)) == hash {
         @place_again(slot, edit writer, tag_of(hash), Entry(hash, @position(slot)))
       }
     }

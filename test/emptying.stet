@@ -20,5 +20,6 @@ fn main() {
 
   check(Clock.monotonic() - start < 1s, "it's emptied in under a second")
   check(index.size() == 0 and index.capacity() == 425_984, "it's empty, and keeps its capacity")
-  index.each(at => panic("{at} is still visited"))
+  index.each(at => positions.push(at))
+  check(positions.size == 400_000, "another visit comes to nothing")
 }

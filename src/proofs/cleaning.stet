@@ -105,16 +105,14 @@ spec fn Slots.awaits(self, far: [FarEntry], first: Int) -> Bool {
   }
 }
 
-// Of the waiting entries, `has_hash` accepts none that was added under another hash.
-spec fn Slots.accepts_only<Position: Number, E>(
+// `hash_of` is right about each waiting entry that `can_hash` accepts.
+spec fn Slots.waiting_entries_agree<Position: Number, E>(
   self,
-  hash: u64,
-  has_hash: fn(Slot, Position) -> Bool fails E,
+  hash_of: fn(Position) -> u64 fails E,
+  can_hash: fn(Slot) -> Bool,
 ) -> Bool {
   every slot: Slot {
-    if @is_live(slot) and @is_waiting(slot) and has_hash(slot, @position(slot)) returns true {
-      @entry(slot).hash == hash
-    }
+    if @is_live(slot) and @is_waiting(slot) and can_hash(slot) { @entry(slot).agrees_with(hash_of) }
   }
 }
 

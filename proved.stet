@@ -3,7 +3,7 @@
 
 import ./hashindex { HashIndex, count_covers_every_entry }
 import ./src/group { tag_of }
-import ./src/slots { Slots }
+import ./src/slots { Slots, no_free_slot }
 
 // A key brings its own hash, so the proofs cover every hash function, however poor.
 pub data Key { name: Int, hash: u64 }
@@ -229,7 +229,7 @@ pub fn SharedList.add_all(edit self, key: Key, count: Size, readable: [Bool]) {
     @key_at(at) == if is_new { key } else { (old self).key_at(at) }
   }
 
-  claim never panics except [Slots.place_from, Slots.count_entry]
+  claim never panics except [no_free_slot, Slots.count_entry]
   claim terminates
 
   proof count_covers_every_entry(@index)

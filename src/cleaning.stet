@@ -142,6 +142,7 @@ fn Slots.sweep<Position: Number, E>(edit self, hash_of: fn(Position) -> u64 fail
       if tag >= deleted { continue }
       if retrace(group, @clues[group][lane], @groups()) is some(home) {
         var probe = copy home
+        proof home_can_move(self, slot, probe, @entry(slot).hash)
         @place_again(slot, edit probe, tag, @entries[group][lane])
       } else if E is nothing {
         if not @is_waiting(slot) { continue }
@@ -193,77 +194,64 @@ fn listed_hash(far: [FarEntry], slot: Slot) -> u64? {
 // On a path of up to this many strides, it's as quick for each entry to start from home.
 const crowded_path = 64
 
-// Places a waiting entry again. If its key is crowded, the key's other entries follow it, since the
-// time would go up with the square of their number if they all started from home. `hash_of` is only
-// asked about this entry, and the other waiting ones that `can_hash` accepts.
+// Places a waiting entry again. If its key is crowded, the key's other entries follow it in one
+// trip along its path, since the time would go up with the square of their number if they all
+// started from home. `hash_of` is only asked about this entry, and the other waiting ones that
+// `can_hash` accepts.
 inline fn Slots.place_far<Position: Number, E>(
   edit self,
   slot: Slot,
   hash_of: fn(Position) -> u64 fails E,
   can_hash: fn(Slot) -> Bool,
 ) fails E {
-  require slot.group < @groups()
+  spec is_right = (old self).entry(slot).agrees_with(hash_of)
+    and (old self).waiting_entries_agree(hash_of, can_hash)
+
+  require slot.group < @groups(), @is_waiting(slot)
   claim @groups() == (old self).groups() and @live == old @live and @markers == old @markers
   claim if succeeds { Slots.place_again called }
-  claim if succeeds and (old self).is_live(slot) {
+  claim if succeeds {
     @has_placed_waiting(old self) and @is_reachable(slot.group, slot.lane)
   }
 
-  claim if succeeds
-      and (old self).is_live(slot)
-      and (old self).entry(slot).agrees_with(hash_of)
-      and (old self).waiting_entries_agree(hash_of, can_hash) {
-    @has_same_entries(old self)
-  }
+  claim if succeeds and is_right { @has_same_entries(old self) }
 
   (tag, hash) = (@tags[slot.group][slot.lane], hash_of(@position(slot)))
   var probe = Probe(hash, @groups())
+  proof home_can_move(self, slot, probe, hash)
   @place_again(slot, edit probe, tag_of(hash), Entry(hash, @position(slot)))
 
   // A hash with another tag is a wrong one, whose path could take a whole lap to reach the slot.
-  if probe.stride >= crowded_path and tag == tag_of(hash) {
-    @gather(hash, slot.group, hash_of, can_hash)
-  }
-}
-
-// Places a key's waiting entries again, in one trip along its path. With the overflows cleared,
-// nothing says where they end, so it goes twice as far as a group that had one. If there are more,
-// the next trip is over twice as long, so the trips together take time in proportion to the path.
-fn Slots.gather<Position: Number, E>(
-  edit self,
-  hash: u64,
-  halfway: Size,
-  hash_of: fn(Position) -> u64 fails E,
-  can_hash: fn(Slot) -> Bool,
-) fails E {
-  spec is_right = (old self).waiting_entries_agree(hash_of, can_hash)
-
-  claim @groups() == (old self).groups() and @live == old @live and @markers == old @markers
-  claim if succeeds { @has_placed_waiting(old self) }
-  claim if succeeds and is_right { @has_same_entries(old self) }
+  if probe.stride < crowded_path or tag != tag_of(hash) { return }
 
   // The entries are taken from the reader's group, and the search for room resumes at the writer's.
+  // With the overflows cleared, nothing says where they end, so the trip goes twice as far as this
+  // one was. If there are more, the next trip is over twice as long, so the trips together take
+  // time in proportion to the path.
   var reader = Probe(hash, @groups()), writer = copy reader, end = @groups()
   while reader.stride < end {
-    invariant end <= @groups() and reader.group < @groups() and reader.is_on_path(hash, @groups())
+    invariant end <= @groups() and reader.group < @groups()
+    invariant reader.is_on_path(hash, @groups())
     invariant @groups() == (old self).groups() and @live == old @live and @markers == old @markers
+    invariant writer.group < @groups() and writer.stride < @groups()
     invariant @can_write(hash, writer) and writer.stride <= reader.stride
-    invariant @has_placed_waiting(old self)
+    invariant @has_placed_waiting(old self) and @is_reachable(slot.group, slot.lane)
     invariant if is_right { @has_same_entries(old self) }
     decreases @groups() - reader.stride
 
-    proof no_group_comes_twice(hash, reader.stride, @groups())
-    if reader.group == halfway { end = min(2 * reader.stride, end) }
+    if reader.group == slot.group { end = min(2 * reader.stride, end) }
     for lane in lanes_with(@tags[reader.group], tag_of(hash)) {
       invariant @groups() == (old self).groups() and @live == old @live and @markers == old @markers
+      invariant writer.group < @groups() and writer.stride < @groups()
       invariant @can_write(hash, writer) and writer.stride <= reader.stride
-      invariant @has_placed_waiting(old self)
+      invariant @has_placed_waiting(old self) and @is_reachable(slot.group, slot.lane)
       invariant if is_right { @has_same_entries(old self) }
 
-      slot = Slot { group: reader.group, lane }
-      proof slot_is_counted(old self, slot)
-      if @is_waiting(slot) and can_hash(slot) and hash_of(@position(slot)) == hash {
-        @place_again(slot, edit writer, tag_of(hash), Entry(hash, @position(slot)))
+      other = Slot { group: reader.group, lane }
+      proof waiting_entry_was_counted(old self, self, other)
+      if @is_waiting(other) and can_hash(other) and hash_of(@position(other)) == hash {
+        proof writer_can_move(self, other, reader, writer, hash)
+        @place_again(other, edit writer, tag_of(hash), Entry(hash, @position(other)))
       }
     }
 
@@ -303,16 +291,28 @@ inline fn Slots.place_again(
   tag: u8,
   entry: Entry<Position>,
 ) {
+  require slot.group < @groups(), probe.group < @groups(), probe.stride < @groups()
+
+  if not @try_place_again(slot, edit probe, tag, entry) { no_free_slot() }
+}
+
+// The same, but it returns whether there was room. Since it can't panic, a proof that its caller
+// doesn't either has no need to look inside it.
+inline fn Slots.try_place_again(
+  edit self,
+  slot: Slot,
+  edit probe: Probe,
+  tag: u8,
+  entry: Entry<Position>,
+) -> Bool {
   spec limit = strides_to(entry.hash, slot.group, (old self).groups())
-  spec can_move = (old self).is_live(slot)
-    and tag == tag_of(entry.hash)
-    and can_resume(old @tags, old @overflows, entry.hash, old probe)
-    and old probe.stride <= limit
+  spec can_move = (old self).can_move(slot, old probe, tag, entry.hash)
 
   require slot.group < @groups(), probe.group < @groups(), probe.stride < @groups()
   claim @groups() == (old self).groups() and @live == old @live and @markers == old @markers
   claim probe.group < @groups() and probe.stride < @groups() and probe.turns == old probe.turns
-  claim if can_move { @has_placed_again(old self, slot) }
+  claim never panics
+  claim if can_move { result and @has_placed_again(old self, slot) }
   claim if can_move {
     can_resume(@tags, @overflows, entry.hash, probe) and probe.stride <= limit
   }
@@ -322,7 +322,6 @@ inline fn Slots.place_again(
 
   @tags[slot.group][slot.lane] = empty
   proof one_slot_changes_counts(old self, self, slot)
-  proof reach_follows_strides(@overflows, entry.hash)
-  prove if can_move { can_resume(@tags, @overflows, entry.hash, probe) }
-  _ = @place_from(edit probe, tag, entry)
+  proof removal_leaves_room(old self, self, slot, probe, tag, entry.hash)
+  @try_place_from(edit probe, tag, entry) is not none
 }

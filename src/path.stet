@@ -41,7 +41,8 @@ pub inline fn Probe.new(hash: u64, groups: Size) -> Probe {
 }
 
 pub inline fn Probe.advance(edit self, groups: Size) {
-  require groups.is_power_of_two()
+  require groups.is_power_of_two(), @stride < 1 << 56
+  claim never panics
   claim @group < groups and @stride == old @stride + 1
   claim every hash: u64 {
     if (old self).is_on_path(hash, groups) { @is_on_path(hash, groups) }

@@ -249,20 +249,38 @@ inline fn Slots.place(edit self, home: Probe, tag: u8, entry: Entry<Position>) -
 // that hash can start there, so long as no slot has been freed.
 inline fn Slots.place_from(edit self, edit probe: Probe, tag: u8, entry: Entry<Position>) -> u8 {
   require probe.group < @groups(), probe.stride < @groups()
-  claim probe.group < @groups() and probe.stride < @groups()
+
+  @try_place_from(edit probe, tag, entry) else no_free_slot()
+}
+
+pub fn no_free_slot() -> never { panic("the table has no free slot") }
+
+// The same, but it's none if the rest of the path is full. Since it can't panic, a proof that its
+// caller doesn't either has no need to look inside it.
+inline fn Slots.try_place_from(
+  edit self,
+  edit probe: Probe,
+  tag: u8,
+  entry: Entry<Position>,
+) -> u8? {
+  spec can_start =
+    can_resume(old @tags, old @overflows, entry.hash, old probe) and tag == tag_of(entry.hash)
+
+  require probe.group < @groups(), probe.stride < @groups()
+  claim never panics
+  claim probe.group < @groups() and probe.stride < @groups() and probe.turns == old probe.turns
   claim @groups() == (old self).groups() and @live == old @live and @markers == old @markers
-  claim if can_resume(old @tags, old @overflows, entry.hash, old probe)
-      and tag == tag_of(entry.hash) {
-    @has_placed(old self, entry, result) and can_resume(@tags, @overflows, entry.hash, probe)
+  claim if can_start and (old self).count(:entry) < group_size * @groups() { result is not none }
+  claim if can_start and result is some(replaced) {
+    @has_placed(old self, entry, replaced) and can_resume(@tags, @overflows, entry.hash, probe)
   }
 
-  claim probe.turns == old probe.turns and @has_written_at(old self, probe)
+  claim @has_written_at(old self, probe)
   claim if tag < deleted { @has_only_filled(old self) }
   claim if (old self).is_sound() and result == deleted { @markers > 0 }
 
   proof path_has_room(self, entry.hash)
-  (stop, lane) =
-    find_room(@tags, edit @overflows, probe, tag) else panic("the table has no free slot")
+  (stop, lane) = try find_room(@tags, edit @overflows, probe, tag)
   probe = stop
   proof gains_keep_reach(old @overflows, @overflows)
   proof if probe.is_on_path(entry.hash, @groups()) {

@@ -118,10 +118,78 @@ spec fn Slots.waiting_entries_agree<Position: Number, E>(
 
 // A search for room can resume at the probe, and the entry that it places won't seem to be waiting.
 spec fn Slots.can_write(self, hash: u64, probe: Probe) -> Bool {
-  probe.group < @groups()
-    and probe.stride < @groups()
-    and probe.has_all_turns()
+  probe.has_all_turns() and can_resume(@tags, @overflows, hash, probe)
+}
+
+// The slot holds an entry, and a search for room can resume at the probe, which hasn't passed it.
+spec fn Slots.can_move(self, slot: Slot, probe: Probe, tag: u8, hash: u64) -> Bool {
+  @is_live(slot)
+    and tag == tag_of(hash)
     and can_resume(@tags, @overflows, hash, probe)
+    and probe.stride <= strides_to(hash, slot.group, @groups())
+}
+
+proof fn home_can_move<Position: Number>(
+  slots: Slots<Position>,
+  slot: Slot,
+  home: Probe,
+  hash: u64,
+) {
+  require home.stride == 0
+  claim if slots.is_live(slot) and home.is_on_path(hash, slots.groups()) {
+    slots.can_move(slot, home, tag_of(hash), hash)
+  }
+}
+
+proof fn writer_can_move<Position: Number>(
+  slots: Slots<Position>,
+  slot: Slot,
+  reader: Probe,
+  writer: Probe,
+  hash: u64,
+) {
+  require slots.is_live(slot), slot.group == reader.group, reader.is_on_path(hash, slots.groups())
+  require slots.can_write(hash, writer), writer.stride <= reader.stride < slots.groups()
+  claim slots.can_move(slot, writer, tag_of(hash), hash)
+  claim strides_to(hash, slot.group, slots.groups()) == reader.stride
+
+  no_group_comes_twice(hash, reader.stride, slots.groups())
+}
+
+proof fn waiting_entry_was_counted<Position: Number>(
+  before: Slots<Position>,
+  after: Slots<Position>,
+  slot: Slot,
+) {
+  require after.has_placed_waiting(before), slot.group < after.groups()
+  claim if after.is_waiting(slot) {
+    before.is_waiting(slot)
+      and before.entry(slot) == after.entry(slot)
+      and before.count(:copy_of(after.entry(slot))) > 0
+  }
+
+  slot_is_counted(before, slot)
+}
+
+// The slot that's freed isn't in a group that the probe has passed, so the search can still resume.
+proof fn removal_leaves_room<Position: Number>(
+  before: Slots<Position>,
+  after: Slots<Position>,
+  slot: Slot,
+  probe: Probe,
+  tag: u8,
+  hash: u64,
+) {
+  require slot.group < before.groups(), after.is_same_except(before, slot)
+  require after.byte(slot) == empty, identical(after.overflows, before.overflows)
+  claim if before.can_move(slot, probe, tag, hash) {
+    tag == tag_of(hash)
+      and can_resume(after.tags, after.overflows, hash, probe)
+      and after.count(:entry) < group_size * after.groups()
+  }
+
+  one_slot_changes_counts(before, after, slot)
+  reach_follows_strides(after.overflows, hash)
 }
 
 // Some entries have been placed again, and have spoiled nothing. Any that's still waiting or out of

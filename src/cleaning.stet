@@ -78,7 +78,7 @@ inline fn Slots.far_lanes(self, group: Size) -> Lanes {
 // Marks every far entry as waiting. Placing one again gives it a new clue, which ends its wait.
 fn Slots.mark_far_entries(edit self) {
   claim identical(@tags, old @tags) and identical(@entries, old @entries)
-  claim @live == old @live and @markers == old @markers
+  claim @groups() == (old self).groups() and @live == old @live and @markers == old @markers
   claim every group in 0..@groups() { is_marked((old @clues)[group], @clues[group]) }
   claim if (old self).is_sound() { @is_ready_to_sweep() }
 
@@ -109,7 +109,8 @@ fn Slots.sweep<Position: Number, E>(edit self, hash_of: fn(Position) -> u64 fail
   spec was_ready = (old self).is_ready_to_sweep()
 
   claim never allocates
-  claim succeeds and @has_swept(old self, @groups(), skips_far)
+  claim succeeds and @groups() == (old self).groups()
+  claim @has_swept(old self, @groups(), skips_far)
   claim if was_ready and (old self).agrees_with(hash_of) { @has_same_entries(old self) }
   claim Slots.place_again called or @has_no_overflows()
 
@@ -143,9 +144,11 @@ fn Slots.sweep<Position: Number, E>(edit self, hash_of: fn(Position) -> u64 fail
       if retrace(group, @clues[group][lane], @groups()) is some(home) {
         var probe = copy home
         proof home_can_move(self, slot, probe, @entry(slot).hash)
+        proof clue_limits_strides(@clues[group][lane], group, @entry(slot).hash, @groups())
         @place_again(slot, edit probe, tag, @entries[group][lane])
       } else if E is nothing {
         if not @is_waiting(slot) { continue }
+        proof waiting_entries_are_unmoved(old self, self, group, skips_far)
         proof every_slot_agrees(old self, self, hash_of)
         @place_far(slot, hash_of, _ => true)
       }
@@ -317,7 +320,10 @@ inline fn Slots.try_place_again(
     can_resume(@tags, @overflows, entry.hash, probe) and probe.stride <= limit
   }
 
-  claim if can_move and probe.has_all_turns() { @has_placed_waiting(old self) }
+  claim if can_move and (probe.has_all_turns() or limit < max_strides) {
+    @has_placed_waiting(old self)
+  }
+
   claim if can_move and entry == (old self).entry(slot) { @has_same_entries(old self) }
 
   @tags[slot.group][slot.lane] = empty

@@ -59,7 +59,7 @@ pub inline fn Probe.advance(edit self, groups: Size) {
 pub type Clue = u8
 
 const one_stride: Clue = 0b0100_0000
-const max_strides = 3
+pub const max_strides = 3
 
 // The clue for an entry that's placed here.
 pub inline fn Probe.clue(self) -> Clue { u8(min(@stride, max_strides)) * one_stride + @turns }

@@ -24,9 +24,10 @@ import ./group {
   lanes_where, lanes_with, live_lanes, no_overflow, tag_of,
 }
 import ./path {
-  Clue, Probe, Turns, clue_fits, goes_to_upper_half, group_at, has_turn, is_displaced, is_too_far,
-  later_turns, no_group_comes_twice, probe_leaves_true_clue, retrace, retrace_doubled, scattered,
-  scattering_undoes_itself, split_leaves_true_clue, strides_to, waiting, waiting_fits_anywhere,
+  Clue, Probe, Turns, clue_fits, clue_limits_strides, goes_to_upper_half, group_at, has_turn,
+  is_displaced, is_too_far, later_turns, max_strides, no_group_comes_twice, probe_leaves_true_clue,
+  retrace, retrace_doubled, scattered, scattering_undoes_itself, split_leaves_true_clue, strides_to,
+  waiting, waiting_fits_anywhere,
 }
 
 // Only the position takes any memory. The hash that it was added under is there for the proofs.

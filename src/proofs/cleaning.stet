@@ -32,7 +32,7 @@ proof fn marking_keeps_order<Position: Number>(before: Slots<Position>, after: S
 }
 
 // An entry can only be out of reach if it hasn't moved, and the sweep has skipped it or has yet to
-// come to its group.
+// come to its group. One that's waiting hasn't moved either.
 spec fn Slots.has_swept(self, before: Slots<Position>, done: Int, skips_far: Bool) -> Bool {
   @groups() == before.groups()
     and @live == before.live
@@ -41,6 +41,9 @@ spec fn Slots.has_swept(self, before: Slots<Position>, done: Int, skips_far: Boo
       @count(:marker) == 0 and @count(:entry) == @live and every group in 0..@groups() {
         every lane in 0..group_size {
           @is_labeled(group, lane)
+            and (if @tags[group][lane] < deleted and @clues[group][lane] == waiting {
+              @is_same_at(before, group, lane)
+            })
             and if skips_far and before.is_far(group, lane) {
               @is_same_at(before, group, lane)
             } else {
@@ -206,4 +209,21 @@ spec fn Slots.has_placed_waiting(self, before: Slots<Position>) -> Bool {
           and (if is_waiting or not @is_reachable(group, lane) { @is_same_at(before, group, lane) })
       }
     }
+}
+
+// So `hash_of` is only asked about entries that the table had, whatever it has answered so far.
+proof fn waiting_entries_are_unmoved<Position: Number>(
+  before: Slots<Position>,
+  after: Slots<Position>,
+  done: Int,
+  skips_far: Bool,
+) {
+  require after.has_swept(before, done, skips_far)
+  claim every slot: Slot {
+    if before.is_ready_to_sweep() and after.is_live(slot) and after.is_waiting(slot) {
+      before.count(:copy_of(after.entry(slot))) > 0
+    }
+  } by {
+    slot_is_counted(before, slot)
+  }
 }

@@ -148,3 +148,12 @@ proof fn high_half_is_shift(bits: u64, width: Int) {
   require 1 <= width < 64
   claim bits.mul_high(u64(1) << width) == bits >> (64 - width) by { cases width }
 }
+
+pub proof fn clue_limits_strides(clue: Clue, group: Int, hash: u64, groups: Size) {
+  require groups.is_power_of_two(), 0 <= group < groups
+  claim if clue_fits(clue, group, hash, groups) and not is_too_far(clue) {
+    strides_to(hash, group, groups) < max_strides
+  }
+
+  if clue / one_stride < groups { no_group_comes_twice(hash, clue / one_stride, groups) }
+}

@@ -47,6 +47,7 @@ fn Slots.read_far_entries<Position: Number, E>(
   far.reserve_exact(count)
 
   for group in 0..@groups() {
+    invariant far.all(entry => entry.slot().group < @groups())
     invariant @lists_far_entries(far, group_size * group)
     invariant if @agrees_with(hash_of) { @has_hashes(far) }
 
@@ -55,6 +56,7 @@ fn Slots.read_far_entries<Position: Number, E>(
         _rest.includes(left) == (left >= (_rest.lowest() else group_size) and @is_far(group, left))
       }
 
+      invariant far.all(entry => entry.slot().group < @groups())
       invariant @lists_far_entries(far, group_size * group + (_rest.lowest() else group_size))
       invariant if @agrees_with(hash_of) { @has_hashes(far) }
 
@@ -77,6 +79,7 @@ inline fn Slots.far_lanes(self, group: Size) -> Lanes {
 
 // Marks every far entry as waiting. Placing one again gives it a new clue, which ends its wait.
 fn Slots.mark_far_entries(edit self) {
+  claim never allocates
   claim identical(@tags, old @tags) and identical(@entries, old @entries)
   claim @groups() == (old self).groups() and @live == old @live and @markers == old @markers
   claim every group in 0..@groups() { is_marked((old @clues)[group], @clues[group]) }

@@ -251,4 +251,4 @@ Only tested:
 
 The tests also compare the index with a plain search of a list, with good hashes and with ones that all collide, and with a Map on thousands of names. They try other types of position, and functions that wait or answer at random. They fail every read of each call in turn. They replace, move and visit every entry in a full table of 1.7 million. They compare keys that are shared with a plain search too, through every call, and load a million records under anything from one key to a million. They time the cleaning of large tables whose keys are shared in many ways. They rename every record of a full index ten times over, beside one that's given a removal and an addition for each. They run this page's examples.
 
-`stet add` reports 9 guards and 1 call of `panic`, which are checked at run time, and 2 loops that may not end. The guards are on counters and on where an entry goes as the table grows, the panic is for a table with no free slot, and the loops are those that list and count. In the cases above, proved.stet shows that none of the checks is set off, and that the loops end. Your own build doesn't use those proofs, so `must not panic` rejects code that adds or removes an entry, though `must only panic explicitly` accepts it.
+`stet add` reports 8 guards and 1 call of `panic`, which are checked at run time, and 2 loops that may not end. The guards are on counters and on where an entry goes as the table grows, the panic is for a table with no free slot, and the loops are those that list and count. In the cases above, proved.stet shows that none of the checks is set off, and that the loops end. Your own build doesn't use those proofs, so `must not panic` rejects code that adds or removes an entry, though `must only panic explicitly` accepts it.

@@ -1,5 +1,7 @@
 # Reviews
 
+The bug and the four questions below were settled by the ticket "Records lost after a shift, a two-minute pause, and three smaller faults".
+
 ## 2027-01-08, at 3971f4a
 **No bug found.**
 

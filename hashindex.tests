@@ -333,3 +333,45 @@ test "a closure's failure reaches the caller" {
   ) fails Unreadable { position: 0 }
   expect positions(index) == [0]
 }
+
+// A record's key is an id, which is also its hash.
+fn add_ids(edit index: HashIndex<Int>, edit ids: List<u64>, added: [u64]) {
+  for id in added {
+    index.insert_new(id, ids.size, at => ids[at])
+    ids.push(id)
+  }
+}
+
+test "records with one tag that closed a gap are still found once the table has grown" {
+  var index = HashIndex<Int>.new(), ids = List<u64>()
+  add_ids(edit index, edit ids, [7, 263, 519])
+  expect index.remove(7, at => ids[at] == 7) == 0
+  index.move(263, 1, 0)
+  index.move(519, 2, 1)
+  _ = ids.remove(0)
+  add_ids(edit index, edit ids, List.filled_by(25, at => u64(1000 + at)))
+
+  expect index.size() == 27 and index.capacity() == 52
+  expect index.find(263, at => ids[at] == 263) == 0 and index.find(519, at => ids[at] == 519) == 1
+  expect index.find(7, at => ids[at] == 7) is none
+}
+
+test "a move by a wrong hash that has the right tag leaves the entry under its true hash" {
+  var index = HashIndex<Int>.new()
+  index.insert_new(7, 0, _ => 7)
+  index.move(263, 0, 5)
+  for key in 1000..=1998 {
+    index.insert_new(u64(key), key, at => if at == 5 { 7 } else { u64(at) })
+  }
+
+  expect index.size() == 1000 and index.capacity() == 1664
+  expect index.find(7, at => at == 5) == 5
+  expect positions(index).count(at => at == 5) == 1 and not positions(index).has(0)
+}
+
+test "a move that's refused says why" {
+  var index = HashIndex<Int>.new(), message = ""
+  index.insert_new(7, 0, _ => 7)
+  index.move(9, 0, 4) catch error { message = "{error}" }
+  expect message == "the index has no entry for that hash and position" and index.size() == 1
+}

@@ -224,3 +224,13 @@ test "a change leaves what a removal and an addition do, however many reads fail
       == span(0, 103).filter(at => hashes[at] == hash)
   }
 }
+
+test "a change between equal hashes doesn't mend an entry whose true hash is another" {
+  var index = index_of([7])
+  index.change_key(0, 263, 263, no_hash)
+  for key in 1000..=1998 {
+    index.insert_new(u64(key), key, at => if at == 0 { 7 } else { u64(at) })
+  }
+
+  expect index.find(7, at => at == 0) == 0 and index.find(263, at => at == 0) is none
+}

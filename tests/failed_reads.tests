@@ -233,3 +233,25 @@ test "no read that fails changes anything, whatever calls came before" (
     expect (index.find(its_hash, at => at == key) == key) == keys.has(key)
   }
 }
+
+test "a visit that fails comes to no more positions" {
+  index = full_index()
+  var disk = Disk { bad_read: 19 }, seen = List<Int>()
+  expect index.each(at => {
+    seen.push(at)
+    _ = disk.read(7)
+  }) fails BadRead { number: 19 }
+
+  expect seen == visited(index)[..20]
+}
+
+test "an index that a repair has emptied is cleaned without a hash, and its copy is untouched" {
+  var index = full_index()
+  (other, order) = (copy index, visited(index))
+  index.remap(_ => none)
+  expect counts(index) == (0, 104, 96) and visited(index) == []
+
+  expect index.clean_up(_ => fail NoHash {}) succeeds
+  expect counts(index) == (0, 104, 0)
+  expect counts(other) == (104, 104, 0) and visited(other) == order
+}

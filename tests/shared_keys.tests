@@ -266,3 +266,12 @@ test "a first batch reads nothing, however large it is" {
   index.insert_all(7, span(0, 999).reversed(), _ => fail NoHash {})
   expect counts(index) == (1000, 1664, 0) and index.find_all(7, _ => true) == span(0, 999)
 }
+
+test "a position that a batch repeats gets two entries" {
+  var index = HashIndex<Int>.new()
+  index.insert_all(7, [5, 3, 5], _ => 7)
+  expect index.size() == 3
+  expect index.find_all(7, _ => true) == [3, 5, 5] and index.count_all(7, _ => true) == 3
+  expect index.remove(7, at => at == 5) == 5
+  expect index.find_all(7, _ => true) == [3, 5]
+}

@@ -297,28 +297,13 @@ inline fn Slots.place_again(
   tag: u8,
   entry: Entry<Position>,
 ) {
-  require slot.group < @groups(), probe.group < @groups(), probe.stride < @groups()
-
-  if not @try_place_again(slot, edit probe, tag, entry) { no_free_slot() }
-}
-
-// The same, but it returns whether there was room. Since it can't panic, a proof that its caller
-// doesn't either has no need to look inside it.
-inline fn Slots.try_place_again(
-  edit self,
-  slot: Slot,
-  edit probe: Probe,
-  tag: u8,
-  entry: Entry<Position>,
-) -> Bool {
   spec limit = strides_to(entry.hash, slot.group, (old self).groups())
   spec can_move = (old self).can_move(slot, old probe, tag, entry.hash)
 
   require slot.group < @groups(), probe.group < @groups(), probe.stride < @groups()
   claim @groups() == (old self).groups() and @live == old @live and @markers == old @markers
   claim probe.group < @groups() and probe.stride < @groups() and probe.turns == old probe.turns
-  claim never panics
-  claim if can_move { result and @has_placed_again(old self, slot) }
+  claim if can_move { @has_placed_again(old self, slot) }
   claim if can_move {
     can_resume(@tags, @overflows, entry.hash, probe) and probe.stride <= limit
   }
@@ -332,5 +317,5 @@ inline fn Slots.try_place_again(
   @tags[slot.group][slot.lane] = empty
   proof one_slot_changes_counts(old self, self, slot)
   proof removal_leaves_room(old self, self, slot, probe, tag, entry.hash)
-  @try_place_from(edit probe, tag, entry) is not none
+  _ = @place(edit probe, tag, entry)
 }

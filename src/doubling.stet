@@ -300,7 +300,8 @@ fn Slots.place_strays(edit self, strays: [Stray<Position>]) {
       }
     }
 
-    _ = @place(stray.start(), stray.tag, stray.entry)
+    var probe = stray.start()
+    _ = @place(edit probe, stray.tag, stray.entry)
   }
 }
 
@@ -339,7 +340,7 @@ fn Slots.place_hashed(edit self, entries: [Entry<Position>], hashes: [u64]) {
     spec before = self
     hash = hashes[at]
     var probe = stops.get(hash) else Probe(hash, @groups())
-    _ = @place_from(edit probe, tag_of(hash), Entry(hash, entry.position))
+    _ = @place(edit probe, tag_of(hash), Entry(hash, entry.position))
     proof filling_keeps_stops(before, self)
     if probe.stride >= long_path { stops[hash] = probe }
   }

@@ -234,46 +234,18 @@ inline fn find_room(
   }
 }
 
-// Puts an entry in the first free slot on its path, and returns the byte that the slot had.
-inline fn Slots.place(edit self, home: Probe, tag: u8, entry: Entry<Position>) -> u8 {
-  require home.group < @groups(), home.stride == 0
-  claim @groups() == (old self).groups() and @live == old @live and @markers == old @markers
-  claim if home.is_on_path(entry.hash, @groups()) and tag == tag_of(entry.hash) {
-    @has_placed(old self, entry, result)
-  }
-
-  var probe = home
-  @place_from(edit probe, tag, entry)
-}
-
-// The same, but it starts at the probe, and leaves that at the entry's group. The next entry with
-// that hash can start there, so long as no slot has been freed.
-inline fn Slots.place_from(edit self, edit probe: Probe, tag: u8, entry: Entry<Position>) -> u8 {
-  require probe.group < @groups(), probe.stride < @groups()
-
-  @try_place_from(edit probe, tag, entry) else no_free_slot()
-}
-
-pub fn no_free_slot() -> never { panic("the table has no free slot") }
-
-// The same, but it's none if the rest of the path is full. Since it can't panic, a proof that its
-// caller doesn't either has no need to look inside it.
-inline fn Slots.try_place_from(
-  edit self,
-  edit probe: Probe,
-  tag: u8,
-  entry: Entry<Position>,
-) -> u8? {
+// Puts an entry in the first free slot from the probe on, and returns the byte that the slot had.
+// The probe is left at the entry's group. The next entry with that hash can start there, so long as
+// no slot has been freed.
+inline fn Slots.place(edit self, edit probe: Probe, tag: u8, entry: Entry<Position>) -> u8 {
   spec can_start =
     can_resume(old @tags, old @overflows, entry.hash, old probe) and tag == tag_of(entry.hash)
 
   require probe.group < @groups(), probe.stride < @groups()
-  claim never panics
   claim probe.group < @groups() and probe.stride < @groups() and probe.turns == old probe.turns
   claim @groups() == (old self).groups() and @live == old @live and @markers == old @markers
-  claim if can_start and (old self).count(:entry) < group_size * @groups() { result is not none }
-  claim if can_start and result is some(replaced) {
-    @has_placed(old self, entry, replaced) and can_resume(@tags, @overflows, entry.hash, probe)
+  claim if can_start {
+    @has_placed(old self, entry, result) and can_resume(@tags, @overflows, entry.hash, probe)
   }
 
   claim @has_written_at(old self, probe)
@@ -281,7 +253,7 @@ inline fn Slots.try_place_from(
   claim if (old self).is_sound() and result == deleted { @markers > 0 }
 
   proof path_has_room(self, entry.hash)
-  (stop, lane) = try find_room(@tags, edit @overflows, probe, tag)
+  (stop, lane) = find_room(@tags, edit @overflows, probe, tag) else no_free_slot()
   probe = stop
   proof gains_keep_reach(old @overflows, @overflows)
   proof if probe.is_on_path(entry.hash, @groups()) {
@@ -291,19 +263,15 @@ inline fn Slots.try_place_from(
   @write(probe, lane, tag, entry)
 }
 
-inline fn Slots.place_by_hash(edit self, hash: u64, position: Position) -> u8 {
-  claim @groups() == (old self).groups() and @live == old @live and @markers == old @markers
-  claim @has_placed(old self, Entry(hash, position), result)
-  claim if (old self).is_sound() and result == deleted { @markers > 0 }
-
-  @place(Probe(hash, @groups()), tag_of(hash), Entry(hash, position))
-}
+pub fn no_free_slot() -> never { panic("the table has no free slot") }
 
 // Some slot has to be free.
 pub inline fn Slots.add(edit self, hash: u64, position: Position) {
   claim @has_added(old self, Entry(hash, position))
 
-  @count_new_entry(hash, @place_by_hash(hash, position))
+  var probe = Probe(hash, @groups())
+  @count_entry(@place(edit probe, tag_of(hash), Entry(hash, position)))
+  @stir_history(hash)
 }
 
 // Adds an entry for each position, in one trip along the hash's path. They all have to fit.
@@ -315,7 +283,8 @@ pub inline fn Slots.add_all(edit self, hash: u64, positions: [Position]) {
     invariant can_resume(@tags, @overflows, hash, probe)
     invariant @has_added_all(old self, hash, positions[..at])
 
-    @count_new_entry(hash, @place_from(edit probe, tag_of(hash), Entry(hash, position)))
+    @count_entry(@place(edit probe, tag_of(hash), Entry(hash, position)))
+    @stir_history(hash)
   }
 }
 
@@ -336,17 +305,12 @@ pub inline fn Slots.add_if_plainly_new(edit self, hash: u64, position: Position)
   lane = free_lanes(tags).lowest() else return false
   proof search_starts_at_home(@overflows, hash)
   proof probe_leaves_true_clue(home, hash, @groups())
-  @count_new_entry(hash, @write(home, lane, tag, Entry(hash, position)))
+  @count_entry(@write(home, lane, tag, Entry(hash, position)))
+  @stir_history(hash)
   true
 }
 
-inline fn Slots.count_new_entry(edit self, hash: u64, replaced: u8) {
-  @count_entry(replaced)
-
-  // The factor is odd, so no run of later hashes can wipe out the earlier ones.
-  @history = @history *% 0x2545_f491_4f6c_dd1d +% hash
-}
-
+// Counts an entry that has taken a slot whose byte was `replaced`.
 inline fn Slots.count_entry(edit self, replaced: u8) {
   @markers -= Int(replaced == deleted)
   @live += 1

@@ -5,6 +5,12 @@ part of slots
 // How many steps ahead a walk fetches its groups into the cache.
 const lookahead = 16
 
+// Every addition does this, and so may change the order of the next walk.
+inline fn Slots.stir_history(edit self, hash: u64) {
+  // The factor is odd, so no run of later hashes can wipe out the earlier ones.
+  @history = @history *% 0x2545_f491_4f6c_dd1d +% hash
+}
+
 // Where in the scattered order a walk starts. Tables with different keys start at different places,
 // or else the first entries of each would have the same few homes in a table that they're copied
 // to.

@@ -18,6 +18,7 @@ part proofs/counts
 part proofs/doubling
 part proofs/listing
 part proofs/reach
+part proofs/walking
 
 import ./group {
   Group, Lane, Lanes, Overflow, deleted, empty, empty_group, free_lanes, group_size, has_empty,

@@ -1,4 +1,6 @@
-// The definitions that the table's claims are written in. None of this is compiled.
+// The table's own rules, and the other definitions that the claims in slots.stet are written in.
+// One that's only for cleaning, doubling, listing or walking is in that part's file in proofs/.
+// None of this is compiled.
 
 part of slots
 
@@ -70,50 +72,6 @@ spec fn Slots.rejects<Position: Number, E>(
   }
 }
 
-// A search for this hash that finds nothing compares this slot's record.
-spec fn Slots.is_candidate(self, group: Int, lane: Int, hash: u64) -> Bool {
-  0 <= group < @groups()
-    and 0 <= lane < group_size
-    and @tags[group][lane] == tag_of(hash)
-    and reaches(@overflows, hash, group)
-}
-
-spec fn Slots.is_match<Position: Number, E>(
-  self,
-  slot: Slot,
-  hash: u64,
-  matches: fn(Position) -> Bool fails E,
-) -> Bool {
-  @is_candidate(slot.group, slot.lane, hash) and matches(@entry(slot).position) returns true
-}
-
-// The list has each slot that's a match once, and no other.
-pub spec fn Slots.lists_matches<Position: Number, E>(
-  self,
-  found: [Slot],
-  hash: u64,
-  matches: fn(Position) -> Bool fails E,
-) -> Bool {
-  are_distinct(found) and every slot: Slot { found.has(slot) == @is_match(slot, hash, matches) }
-}
-
-// These are the slots' positions, in ascending order.
-pub spec fn Slots.has_positions(self, found: [Slot], positions: [Position]) -> Bool {
-  positions.is_sorted() and positions.size == found.size and every at: Position {
-    positions.count_of(at) == found.count(slot => @holds(slot, at))
-  }
-}
-
-pub spec fn Slots.holds(self, slot: Slot, position: Position) -> Bool {
-  slot.group < @groups() and @entry(slot).position == position
-}
-
-spec fn are_distinct(found: [Slot]) -> Bool {
-  every later in 0..found.size {
-    every earlier in 0..later { found[earlier] != found[later] }
-  }
-}
-
 spec fn only_gained(before: [Overflow], after: [Overflow]) -> Bool {
   after.size == before.size and every group in 0..before.size {
     every tag: u8 {
@@ -124,10 +82,6 @@ spec fn only_gained(before: [Overflow], after: [Overflow]) -> Bool {
 
 spec fn Slots.has_no_overflows(self) -> Bool {
   every overflow in @overflows { overflow == no_overflow }
-}
-
-spec fn Slots.only_full_groups_overflow(self) -> Bool {
-  every group in 0..@groups() { is_full(@tags[group]) or @overflows[group] == no_overflow }
 }
 
 spec fn is_full(tags: Group) -> Bool {
@@ -148,24 +102,6 @@ pub spec fn Slots.entry(self, slot: Slot) -> Entry<Position> {
 
 pub spec fn Slots.is_live(self, slot: Slot) -> Bool {
   slot.group < @groups() and @byte(slot) < deleted
-}
-
-// The step at which a walk over the table takes this group.
-spec fn step_for(group: Size, start: Size, groups: Size) -> Int {
-  opaque
-
-  require start < groups
-  claim 0 <= result < groups
-
-  place = scattered(group, groups)
-  if place >= start { place - start } else { place + groups - start }
-}
-
-// A walk that has come to this step has already been to the slot.
-spec fn Slots.is_walked(self, slot: Slot, start: Size, step: Int) -> Bool {
-  require start < @groups()
-
-  step_for(slot.group, start, @groups()) < step
 }
 
 // What a slot may be counted as.
@@ -285,6 +221,10 @@ spec fn Slots.has_written_at(self, before: Slots<Position>, probe: Probe) -> Boo
   }
 }
 
+pub spec fn Slots.has_same_entries(self, before: Slots<Position>) -> Bool {
+  every entry: Entry<Position> { @count(:copy_of(entry)) == before.count(:copy_of(entry)) }
+}
+
 // It holds the same entries as `other`, and this one too.
 pub spec fn Slots.has_one_more(self, other: Slots<Position>, extra: Entry<Position>) -> Bool {
   every entry: Entry<Position> {
@@ -330,71 +270,4 @@ pub spec fn Slots.has_removed(self, before: Slots<Position>, entry: Entry<Positi
     and @markers <= before.markers + 1
     and before.has_one_more(self, entry)
     and if before.is_sound() { @is_sound() }
-}
-
-pub spec fn Slots.has_removed_all(self, before: Slots<Position>, found: [Slot]) -> Bool {
-  @groups() == before.groups()
-    and @live == before.live - found.size
-    and @markers <= before.markers + found.size
-    and (every entry: Entry<Position> {
-      @count(:copy_of(entry)) == before.count(:copy_of(entry)) - before.count_held(found, entry)
-    })
-    and if before.is_sound() { @is_sound() }
-}
-
-// How many of these slots hold the entry.
-pub spec fn Slots.count_held(self, found: [Slot], entry: Entry<Position>) -> Int {
-  found.count(slot => @is_live(slot) and @entry(slot) == entry)
-}
-
-pub spec fn Slots.has_same_entries(self, before: Slots<Position>) -> Bool {
-  every entry: Entry<Position> { @count(:copy_of(entry)) == before.count(:copy_of(entry)) }
-}
-
-// The entry that was in this slot is now within reach, and has spoiled nothing.
-spec fn Slots.has_placed_again(self, before: Slots<Position>, slot: Slot) -> Bool {
-  @groups() == before.groups()
-    and @count(:marker) <= before.count(:marker)
-    and @count(:entry) == before.count(:entry)
-    and every group in 0..@groups() {
-      every lane in 0..group_size {
-        is_moved = group == slot.group and lane == slot.lane
-        (if before.tags[group][lane] < deleted and not is_moved {
-          @is_same_at(before, group, lane)
-        })
-          and (if before.is_labeled(group, lane) { @is_labeled(group, lane) })
-          and (if is_moved or before.is_reachable(group, lane) { @is_reachable(group, lane) })
-      }
-    }
-}
-
-spec fn is_unmarked(before: Group, after: Group) -> Bool {
-  every lane in 0..group_size {
-    after[lane] == if before[lane] == deleted { empty } else { before[lane] }
-  }
-}
-
-pub spec fn Slots.has_kept_sound(self, before: Slots<Position>) -> Bool {
-  @groups() == before.groups()
-    and @live <= before.live
-    and @live + @markers <= before.live + before.markers
-    and if before.is_sound() { @is_sound() }
-}
-
-spec fn Slots.has_left(self, before: Slots<Position>, slot: Slot) -> Bool {
-  @is_live(slot) == before.is_live(slot)
-    and if @is_live(slot) { @entry(slot) == before.entry(slot) }
-}
-
-pub spec fn Slots.has_remapped(
-  self,
-  before: Slots<Position>,
-  slot: Slot,
-  new_position: fn(Position) -> Position?,
-) -> Bool {
-  if before.is_live(slot) and new_position(before.entry(slot).position) is some(position) {
-    @is_live(slot) and @entry(slot) == Entry(before.entry(slot).hash, position)
-  } else {
-    not @is_live(slot)
-  }
 }

@@ -1,4 +1,4 @@
-// What's true partway through a cleaning.
+// The definitions and lemmas for the claims in cleaning.stet.
 
 part of slots
 
@@ -225,5 +225,59 @@ proof fn waiting_entries_are_unmoved<Position: Number>(
     }
   } by {
     slot_is_counted(before, slot)
+  }
+}
+
+// The entry that was in this slot is now within reach, and has spoiled nothing.
+spec fn Slots.has_placed_again(self, before: Slots<Position>, slot: Slot) -> Bool {
+  @groups() == before.groups()
+    and @count(:marker) <= before.count(:marker)
+    and @count(:entry) == before.count(:entry)
+    and every group in 0..@groups() {
+      every lane in 0..group_size {
+        is_moved = group == slot.group and lane == slot.lane
+        (if before.tags[group][lane] < deleted and not is_moved {
+          @is_same_at(before, group, lane)
+        })
+          and (if before.is_labeled(group, lane) { @is_labeled(group, lane) })
+          and (if is_moved or before.is_reachable(group, lane) { @is_reachable(group, lane) })
+      }
+    }
+}
+
+spec fn is_unmarked(before: Group, after: Group) -> Bool {
+  every lane in 0..group_size {
+    after[lane] == if before[lane] == deleted { empty } else { before[lane] }
+  }
+}
+
+proof fn unmarking_keeps_counts<Position: Number>(
+  before: Slots<Position>,
+  after: Slots<Position>,
+  kind: Kind<Position>,
+) {
+  require identical(after.entries, before.entries)
+  require every group in 0..after.groups() { is_unmarked(before.tags[group], after.tags[group]) }
+  claim after.count(kind) == if kind is :marker { 0 } else { before.count(kind) }
+
+  if kind is :marker {
+    count_is_positive(after, kind)
+  } else {
+    count_from_differs_at(before, after, 0, Slot { group: 0, lane: 0 }, kind)
+  }
+}
+
+// However its entries have moved, each slot holds one that `hash_of` is right about.
+proof fn every_slot_agrees<Position: Number, E>(
+  before: Slots<Position>,
+  after: Slots<Position>,
+  hash_of: fn(Position) -> u64 fails E,
+) {
+  claim every slot: Slot {
+    if before.agrees_with(hash_of) and after.has_same_entries(before) and after.is_live(slot) {
+      before.count(:copy_of(after.entry(slot))) > 0 and after.entry(slot).agrees_with(hash_of)
+    }
+  } by {
+    slot_is_counted(after, slot)
   }
 }

@@ -8,21 +8,6 @@ pub proof fn slot_is_counted<Position: Number>(slots: Slots<Position>, slot: Slo
   }
 }
 
-// However its entries have moved, each slot holds one that `hash_of` is right about.
-proof fn every_slot_agrees<Position: Number, E>(
-  before: Slots<Position>,
-  after: Slots<Position>,
-  hash_of: fn(Position) -> u64 fails E,
-) {
-  claim every slot: Slot {
-    if before.agrees_with(hash_of) and after.has_same_entries(before) and after.is_live(slot) {
-      before.count(:copy_of(after.entry(slot))) > 0 and after.entry(slot).agrees_with(hash_of)
-    }
-  } by {
-    slot_is_counted(after, slot)
-  }
-}
-
 // One of the slots that hold this entry.
 pub spec fn Slots.slot_with(self, entry: Entry<Position>) -> Slot {
   opaque
@@ -170,22 +155,6 @@ proof fn count_in_differs_at<Position: Number>(
     lane => kind.includes(before.tags[group][lane], before.entries[group][lane]),
     lane => kind.includes(after.tags[group][lane], after.entries[group][lane]),
   )
-}
-
-proof fn unmarking_keeps_counts<Position: Number>(
-  before: Slots<Position>,
-  after: Slots<Position>,
-  kind: Kind<Position>,
-) {
-  require identical(after.entries, before.entries)
-  require every group in 0..after.groups() { is_unmarked(before.tags[group], after.tags[group]) }
-  claim after.count(kind) == if kind is :marker { 0 } else { before.count(kind) }
-
-  if kind is :marker {
-    count_is_positive(after, kind)
-  } else {
-    count_from_differs_at(before, after, 0, Slot { group: 0, lane: 0 }, kind)
-  }
 }
 
 pub proof fn counts_match<Position: Number>(

@@ -1,6 +1,10 @@
-// What's true partway through a doubling.
+// The definitions and lemmas for the claims in doubling.stet.
 
 part of slots
+
+spec fn Slots.only_full_groups_overflow(self) -> Bool {
+  every group in 0..@groups() { is_full(@tags[group]) or @overflows[group] == no_overflow }
+}
 
 spec fn Leftovers.count(self, kind: Kind<Position>) -> Int {
   match kind {
@@ -207,5 +211,16 @@ proof fn lanes_are_shared_out<Position: Number>(
 
   if few > 0 {
     lanes_are_shared_out(before, after, group, dropped, kind, few - 1)
+  }
+}
+
+proof fn filling_keeps_stops<Position: Number>(before: Slots<Position>, after: Slots<Position>) {
+  require after.has_only_filled(before)
+  claim every hash: u64 {
+    every probe: Probe {
+      if can_resume(before.tags, before.overflows, hash, probe) {
+        can_resume(after.tags, after.overflows, hash, probe)
+      }
+    }
   }
 }

@@ -1,6 +1,65 @@
-// What's true partway through a search for every match.
+// The definitions and lemmas for the claims in listing.stet.
 
 part of slots
+
+// A search for this hash that finds nothing compares this slot's record.
+spec fn Slots.is_candidate(self, group: Int, lane: Int, hash: u64) -> Bool {
+  0 <= group < @groups()
+    and 0 <= lane < group_size
+    and @tags[group][lane] == tag_of(hash)
+    and reaches(@overflows, hash, group)
+}
+
+spec fn Slots.is_match<Position: Number, E>(
+  self,
+  slot: Slot,
+  hash: u64,
+  matches: fn(Position) -> Bool fails E,
+) -> Bool {
+  @is_candidate(slot.group, slot.lane, hash) and matches(@entry(slot).position) returns true
+}
+
+// The list has each slot that's a match once, and no other.
+pub spec fn Slots.lists_matches<Position: Number, E>(
+  self,
+  found: [Slot],
+  hash: u64,
+  matches: fn(Position) -> Bool fails E,
+) -> Bool {
+  are_distinct(found) and every slot: Slot { found.has(slot) == @is_match(slot, hash, matches) }
+}
+
+// These are the slots' positions, in ascending order.
+pub spec fn Slots.has_positions(self, found: [Slot], positions: [Position]) -> Bool {
+  positions.is_sorted() and positions.size == found.size and every at: Position {
+    positions.count_of(at) == found.count(slot => @holds(slot, at))
+  }
+}
+
+pub spec fn Slots.holds(self, slot: Slot, position: Position) -> Bool {
+  slot.group < @groups() and @entry(slot).position == position
+}
+
+spec fn are_distinct(found: [Slot]) -> Bool {
+  every later in 0..found.size {
+    every earlier in 0..later { found[earlier] != found[later] }
+  }
+}
+
+pub spec fn Slots.has_removed_all(self, before: Slots<Position>, found: [Slot]) -> Bool {
+  @groups() == before.groups()
+    and @live == before.live - found.size
+    and @markers <= before.markers + found.size
+    and (every entry: Entry<Position> {
+      @count(:copy_of(entry)) == before.count(:copy_of(entry)) - before.count_held(found, entry)
+    })
+    and if before.is_sound() { @is_sound() }
+}
+
+// How many of these slots hold the entry.
+pub spec fn Slots.count_held(self, found: [Slot], entry: Entry<Position>) -> Int {
+  found.count(slot => @is_live(slot) and @entry(slot) == entry)
+}
 
 spec fn Candidates.is_on_path(self) -> Bool {
   @probe.is_on_path(@hash, @tags.size)
@@ -68,23 +127,6 @@ proof fn one_candidate_fewer(found: [Slot], slot: Slot) {
     if found.find(slot) is some(at) {
       count_differs_at(found, at, other => more.has_slot(other), other => fewer.has_slot(other))
     }
-  }
-}
-
-// Each group has one place on a path, and a search gets there just if it passes all those before.
-proof fn reach_follows_strides(overflows: [Overflow], hash: u64) {
-  spec groups = overflows.size
-
-  require overflows.size.is_power_of_two()
-
-  claim every strides in 0..groups {
-    strides_to(hash, group_at(hash, strides, groups), groups) == strides
-  } by {
-    no_group_comes_twice(hash, strides, groups)
-  }
-
-  claim every group in 0..groups {
-    reaches(overflows, hash, group) == passes(overflows, hash, strides_to(hash, group, groups))
   }
 }
 

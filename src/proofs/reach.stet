@@ -65,13 +65,19 @@ spec fn Slots.group_with_room(self, first: Int) -> Int {
   @group_with_room(first + 1)
 }
 
-proof fn filling_keeps_stops<Position: Number>(before: Slots<Position>, after: Slots<Position>) {
-  require after.has_only_filled(before)
-  claim every hash: u64 {
-    every probe: Probe {
-      if can_resume(before.tags, before.overflows, hash, probe) {
-        can_resume(after.tags, after.overflows, hash, probe)
-      }
-    }
+// Each group has one place on a path, and a search gets there just if it passes all those before.
+proof fn reach_follows_strides(overflows: [Overflow], hash: u64) {
+  spec groups = overflows.size
+
+  require overflows.size.is_power_of_two()
+
+  claim every strides in 0..groups {
+    strides_to(hash, group_at(hash, strides, groups), groups) == strides
+  } by {
+    no_group_comes_twice(hash, strides, groups)
+  }
+
+  claim every group in 0..groups {
+    reaches(overflows, hash, group) == passes(overflows, hash, strides_to(hash, group, groups))
   }
 }

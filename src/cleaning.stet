@@ -197,9 +197,6 @@ fn listed_hash(far: [FarEntry], slot: Slot) -> u64? {
   if entry.number == number { entry.hash } else { none }
 }
 
-// On a path of up to this many strides, it's as quick for each entry to start from home.
-const crowded_path = 64
-
 // Places a waiting entry again. If its key is crowded, the key's other entries follow it in one
 // trip along its path, since the time would go up with the square of their number if they all
 // started from home. `hash_of` is only asked about this entry, and the other waiting ones that
@@ -228,7 +225,7 @@ inline fn Slots.place_far<Position: Number, E>(
   @place_again(slot, edit probe, tag_of(hash), Entry(hash, @position(slot)))
 
   // A hash with another tag is a wrong one, whose path could take a whole lap to reach the slot.
-  if probe.stride < crowded_path or tag != tag_of(hash) { return }
+  if probe.stride < strides_worth_gathering or tag != tag_of(hash) { return }
 
   // The entries are taken from the reader's group, and the search for room resumes at the writer's.
   // With the overflows cleared, nothing says where they end, so the trip goes twice as far as this

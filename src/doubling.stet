@@ -305,9 +305,6 @@ fn Slots.place_strays(edit self, strays: [Stray<Position>]) {
   }
 }
 
-// A good hash hardly ever takes this many strides, unless many records share it.
-const long_path = 8
-
 fn Slots.place_hashed(edit self, entries: [Entry<Position>], hashes: [u64]) {
   spec is_agreed = every at, entry in entries { hashes[at] == entry.hash }
 
@@ -320,8 +317,7 @@ fn Slots.place_hashed(edit self, entries: [Entry<Position>], hashes: [u64]) {
     }
   }
 
-  // Where each long path last had room. If a crowded key's entries all started from home, the time
-  // would go up with the square of their number.
+  // Where each long path last had room.
   var stops = Map<u64, Probe>()
   for at, entry in entries {
     invariant @has_taken_in(old self, at)
@@ -342,6 +338,6 @@ fn Slots.place_hashed(edit self, entries: [Entry<Position>], hashes: [u64]) {
     var probe = stops.get(hash) else Probe(hash, @groups())
     _ = @place(edit probe, tag_of(hash), Entry(hash, entry.position))
     proof filling_keeps_stops(before, self)
-    if probe.stride >= long_path { stops[hash] = probe }
+    if probe.stride >= strides_worth_remembering { stops[hash] = probe }
   }
 }

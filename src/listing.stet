@@ -2,8 +2,8 @@
 
 part of slots
 
-// The slots that a lookup would compare if it found nothing, in the same order. `lanes` has those
-// that are left in the probe's group.
+// The slots that `Slots.find` would compare if it found nothing, in the same order. `lanes` has
+// those that are left in the probe's group.
 type Candidates { tags: [Group], overflows: [Overflow], hash: u64, probe: Probe, lanes: Lanes }
   where tags.size.is_power_of_two()
     and overflows.size == tags.size
@@ -40,9 +40,8 @@ Candidates is Iterator {
 
       if @lanes.next() is some(lane) { return Slot { group: @probe.group, lane } }
 
-      // Overflows can outlast their entries, so every group might have this tag.
       tag = tag_of(@hash)
-      if not @overflows[@probe.group].has(tag) or @probe.stride + 1 == @tags.size { return none }
+      if ends_search(@overflows, @probe, tag) { return none }
       @probe.advance(@tags.size)
       @lanes = lanes_with(@tags[@probe.group], tag)
     }

@@ -98,7 +98,16 @@ pub fn Slots.set_position(edit self, slot: Slot, position: Position) {
   proof one_slot_changes_counts(old self, self, slot)
 }
 
-// Returns the first slot on the hash's path that has its tag, and a position that matches.
+// A search ends at the first group that its tag never passed. Overflows can outlast their entries,
+// so every group might have the tag, and then it ends after one lap.
+inline fn ends_search(overflows: [Overflow], probe: Probe, tag: u8) -> Bool {
+  require probe.group < overflows.size
+
+  not overflows[probe.group].has(tag) or probe.stride + 1 == overflows.size
+}
+
+// Returns the first slot on the hash's path that has its tag, and a position that matches. It tries
+// the slots that `Candidates` would give, but has its own loop for speed, since it prefetches.
 pub inline fn Slots.find<Position: Number, E>(
   self,
   hash: u64,
@@ -147,11 +156,8 @@ pub inline fn Slots.find<Position: Number, E>(
       if @compare(slot, hash, matches) { return slot }
     }
 
-    if not @overflows[probe.group].has(tag_of(hash)) { return none }
+    if ends_search(@overflows, probe, tag_of(hash)) { return none }
     probe.advance(@groups())
-
-    // Overflows can outlast their entries, so every group might have this tag.
-    if probe.stride == @groups() { return none }
   }
 }
 
@@ -234,6 +240,14 @@ inline fn find_room(
     if probe.stride == tags.size { return none }
   }
 }
+
+// If each of a crowded key's entries were placed from home, the time would go up with the square of
+// their number. So on a long path, growing and cleaning both resume the search for room, but at
+// different costs. Growing just remembers a probe in a Map, which is worth it as soon as a path is
+// longer than unique keys ordinarily make it. Cleaning may not allocate, so it makes an extra trip
+// to gather the key's entries, and on a shorter path than this it's as quick to start from home.
+const strides_worth_remembering = 8
+const strides_worth_gathering = 64
 
 // Puts an entry in the first free slot from the probe on, and returns the byte that the slot had.
 // The probe is left at the entry's group. The next entry with that hash can start there, so long as

@@ -208,14 +208,7 @@ pub fn HashIndex.insert_all<Position: Number, E>(
   }
 
   // Room is made for the whole batch first, since nothing after that can fail.
-  if @upkeep(positions.size) is some(upkeep) {
-    groups = sizing.groups_for(@size() + positions.size)
-    if groups > 2 * @slots.groups() {
-      @slots.rebuild(groups, hash_of)
-    } else {
-      @make_room(upkeep, hash_of)
-    }
-  }
+  if @upkeep(positions.size) is some(upkeep) { @make_room(upkeep, hash_of) }
 
   prove @slots.is_sound()
   @slots.add_all(hash, positions)
@@ -476,8 +469,13 @@ fn HashIndex.make_room<Position: Number, E>(
   upkeep: Upkeep,
   hash_of: fn(Position) -> u64 fails E,
 ) fails E {
+  require if upkeep is :rebuild(groups) { groups.is_power_of_two() and groups > @slots.groups() }
   claim if succeeds {
-    @slots.groups() == (old self).slots.groups() * if upkeep is :grow { 2 } else { 1 }
+    @slots.groups() == match upkeep {
+      :clean => (old self).slots.groups()
+      :double => 2 * (old self).slots.groups()
+      :rebuild(groups) => groups
+    }
   }
 
   claim if succeeds { @slots.live == old @slots.live and @slots.markers == 0 }
@@ -485,8 +483,9 @@ fn HashIndex.make_room<Position: Number, E>(
   claim if (old self).agrees_with(hash_of) { @has_same_entries(old self) }
 
   match upkeep {
-    :grow => @slots.double(hash_of)
     :clean => @slots.clean(hash_of)
+    :double => @slots.double(hash_of)
+    :rebuild(groups) => @slots.rebuild(groups, hash_of)
   }
 }
 

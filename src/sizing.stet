@@ -20,12 +20,18 @@ pub fn groups_for(entries: Size) -> Size {
   groups
 }
 
-pub type Upkeep = grow | clean
+// The ways to make room. A table can double where it is, but to grow any further at once, it has to
+// be rebuilt with that many groups.
+pub type Upkeep = clean | double | rebuild(Size)
 
 // What a table has to do, if anything, before it takes this many more entries.
 pub inline fn upkeep_for(groups: Size, live: Size, markers: Size, added: Size = 1) -> Upkeep? {
   // However many markers there are, only live entries make it grow.
-  claim (result == :grow) == (live + added > 13 * groups)
+  claim (result == :double) == (13 * groups < live + added <= 26 * groups)
+  claim (result is some(:rebuild(_))) == (live + added > 26 * groups)
+  claim if result is some(:rebuild(larger)) {
+    larger.is_power_of_two() and live + added <= 13 * larger < 2 * (live + added)
+  }
 
   // A cleaning frees more than one slot in 16, so its cost is spread over that many removals.
   claim if result == :clean { markers > groups }
@@ -33,6 +39,10 @@ pub inline fn upkeep_for(groups: Size, live: Size, markers: Size, added: Size = 
   // Entries that need no upkeep still leave one slot in 8 empty.
   claim if result is none { 16 * groups - (live + markers + added) >= 2 * groups }
 
-  if live + added > capacity_of(groups) { return :grow }
-  if live + markers + added > groups * used_per_group { :clean } else { none }
+  needed = live + added
+  if needed > capacity_of(groups) {
+    return if needed > 2 * capacity_of(groups) { :rebuild(groups_for(needed)) } else { :double }
+  }
+
+  if needed + markers > groups * used_per_group { :clean } else { none }
 }

@@ -482,6 +482,9 @@ fn HashIndex.make_room<Position: Number, E>(
   claim if fails { identical(self, old self) }
   claim if (old self).agrees_with(hash_of) { @has_same_entries(old self) }
 
+  // This one is short enough to spare `change_key` a guard.
+  claim @slots.groups() >= (old self).slots.groups()
+
   match upkeep {
     :clean => @slots.clean(hash_of)
     :double => @slots.double(hash_of)

@@ -11,7 +11,8 @@ const used_per_group = 14
 pub fn capacity_of(groups: Size) -> Int { groups * live_per_group }
 
 // Returns the smallest power of two of groups that has room for this many entries.
-pub fn groups_for(entries: Size) -> Size {
+pub fn groups_for(entries: Int) -> Size {
+  require entries <= 1 << 57  // That has room for the sum of any two sizes.
   claim result.is_power_of_two() and result * live_per_group >= entries
   claim result == 1 or result / 2 * live_per_group < entries
 
@@ -29,7 +30,7 @@ pub inline fn upkeep_for(groups: Size, live: Size, markers: Size, added: Size = 
   // However many markers there are, only live entries make it grow.
   claim (result == :double) == (13 * groups < live + added <= 26 * groups)
   claim (result is some(:rebuild(_))) == (live + added > 26 * groups)
-  claim if result is some(:rebuild(larger)) {
+  claim if groups > 0 and result is some(:rebuild(larger)) {
     larger.is_power_of_two() and live + added <= 13 * larger < 2 * (live + added)
   }
 

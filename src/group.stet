@@ -24,7 +24,7 @@ pub fn tag_of(hash: u64) -> Tag {
 }
 
 // A set of lanes, which a loop visits from the lowest up.
-pub type Lanes { bits: u16 }
+pub type Lanes { pub readonly bits: u16 }
 
 pub spec fn Lanes.includes(self, lane: Int) -> Bool { has_bit(u64(@bits), lane) }
 

@@ -75,8 +75,11 @@ fn Slots.clean_while_hashing<Position: Number, E>(edit self, hash_of: fn(Positio
       slot = Slot { group, lane }
       if @is_waiting(slot) {
         proof waiting_entries_were_counted(start, self)
+        prove if was_sound { (old self).count(:copy_of(@entry(slot))) > 0 }
+        prove if was_sound { (old self).has_waiting_entries_of(self) }
         @place_key_by_hashing(slot, hash_of)
       } else {
+        prove if was_sound { @is_labeled(group, lane) }
         @place_if_near(slot)
       }
     }
@@ -113,7 +116,7 @@ inline fn Slots.place_key_by_hashing<Position: Number, E>(
     decreases (@groups() - gathering.reader.stride, gathering.lanes.bits)
 
     other = @next_to_gather(edit gathering) else return
-    proof waiting_entries_were_counted(old self, self)
+    prove (old self).is_waiting(other) and (old self).entry(other) == @entry(other)
     if hash_of(@position(other)) == hash { @gather(other, edit gathering) }
   }
 }
@@ -377,6 +380,7 @@ inline fn Slots.place_if_near(edit self, slot: Slot) {
   var probe = retrace(slot.group, clue, @groups()) else return
   proof home_can_move(self, slot, probe, @entry(slot).hash)
   proof clue_limits_strides(clue, slot.group, @entry(slot).hash, @groups())
+  prove if @is_labeled(slot.group, slot.lane) { @can_move(slot, probe, tag, @entry(slot).hash) }
   @place_again(slot, edit probe, tag, @entries[slot.group][slot.lane])
 }
 

@@ -261,3 +261,9 @@ proof fn writer_can_move<Position: Number>(
 
   no_group_comes_twice(hash, gathering.reader.stride, slots.groups())
 }
+
+spec fn Slots.has_waiting_entries_of(self, other: Slots<Position>) -> Bool {
+  every slot: Slot {
+    if other.is_live(slot) and other.is_waiting(slot) { @count(:copy_of(other.entry(slot))) > 0 }
+  }
+}

@@ -1,11 +1,8 @@
 // Loads a million records by one batch for each key, and lists, counts and removes them.
 import hashindex { HashIndex }
+import ./helpers { check }
 
 const count = 1_000_000
-
-fn check(holds: Bool, rule: Str) {
-  if not holds { panic("it isn't true that {rule}") }
-}
 
 // The record at position p has the key p mod `keys`, which is also its hash.
 fn positions_of(key: Int, keys: Int) -> List<u32> {

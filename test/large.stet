@@ -2,47 +2,36 @@
 // it cleans and grows it with reads that fail.
 import hashindex { HashIndex }
 import splitmix { mix }
+import ./helpers { BadRead, Disk, check, counts }
 
 const count: u32 = 13 << 17
-
-fn check(holds: Bool, rule: Str) {
-  if not holds { panic("it isn't true that {rule}") }
-}
-
-data Unreadable {}
-
-// Fails once no reads are left.
-fn read_hash(position: u32, edit reads_left: Int) -> u64 {
-  if reads_left == 0 { fail Unreadable {} }
-  reads_left -= 1
-  mix(count + position)
-}
 
 // Makes a call on a copy to count its reads, then with the last of them failing, and then in full.
 fn fail_last_read(
   edit index: HashIndex<u32>,
-  call: fn(edit HashIndex<u32>, edit Int) fails Unreadable,
+  call: fn(edit HashIndex<u32>, edit Disk) fails BadRead,
 ) {
-  var trial = copy index, reads_left = Int(count)
-  call(edit trial, edit reads_left)
-  reads = count - reads_left
+  var trial = copy index, disk = Disk {}
+  call(edit trial, edit disk)
+  reads = disk.asked.size
   check(0 < reads < count / 40, "few records are hashed")
 
-  before = (index.size(), index.capacity(), index.deletion_markers())
-  reads_left = reads - 1
+  before = counts(index)
+  disk = Disk { bad_read: reads - 1 }
   has_failed = {
-    call(edit index, edit reads_left)
+    call(edit index, edit disk)
     false
-  } catch Unreadable {
+  } catch BadRead {
     true
   }
 
   check(has_failed, "the last read fails the call")
-  check((index.size(), index.capacity(), index.deletion_markers()) == before, "the counts stay")
+  check(counts(index) == before, "the counts stay")
   check_positions(index, count)
 
-  reads_left = reads
-  call(edit index, edit reads_left)
+  // It has no more reads than the trial took.
+  disk = Disk { bad_read: reads }
+  call(edit index, edit disk)
 }
 
 fn check_positions(index: HashIndex<u32>, end: u32) {
@@ -76,10 +65,10 @@ fn main() {
   check(visits.all(times => times == 1), "each position is visited once")
   check_positions(index, count)
 
-  fail_last_read(edit index, (table, left) => table.clean_up(at => read_hash(at, edit left)))
+  fail_last_read(edit index, (table, disk) => table.clean_up(at => disk.read(at, mix(count + at))))
   fail_last_read(
     edit index,
-    (table, left) => table.insert_new(mix(2 * count), count, at => read_hash(at, edit left)),
+    (table, disk) => table.insert_new(mix(2 * count), count, at => disk.read(at, mix(count + at))),
   )
   check_positions(index, count + 1)
 

@@ -2,19 +2,12 @@
 // then an addition for each. Then it stores every new name before it makes any of the calls.
 import hashindex { HashIndex }
 import xxh { xxh64 }
+import ./helpers { check, counts }
 
 const count: u32 = 106_496
 const rounds = 10
 
-fn check(holds: Bool, rule: Str) {
-  if not holds { panic("it isn't true that {rule}") }
-}
-
 fn name_for(position: u32, round: Int) -> Text { "draft {round} of {position}" }
-
-fn counts(index: HashIndex<u32>) -> (Int, Int, Int) {
-  (index.size(), index.capacity(), index.deletion_markers())
-}
 
 fn check_names(index: HashIndex<u32>, names: [Text]) {
   for position in u32(0)..count {

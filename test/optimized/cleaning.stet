@@ -1,10 +1,7 @@
 // Times the cleaning of large tables whose keys are crowded.
 import hashindex { HashIndex }
 import xxh { xxh64 }
-
-fn check(holds: Bool, rule: Str) {
-  if not holds { panic("it isn't true that {rule}") }
-}
+import ../helpers { BadRead, Disk, check, counts, fallible, span, visited }
 
 fn time<E>(work: fn() fails E) -> Duration fails E {
   start = Clock.monotonic()
@@ -12,36 +9,7 @@ fn time<E>(work: fn() fails E) -> Duration fails E {
   Clock.monotonic() - start
 }
 
-fn span(first: Int, end: Int) -> List<u32> { List.filled_by(end - first, at => u32(first + at)) }
-
-fn counts(index: HashIndex<u32>) -> (Int, Int, Int) {
-  (index.size(), index.capacity(), index.deletion_markers())
-}
-
-fn visited(index: HashIndex<u32>) -> List<u32> {
-  var positions = List<u32>()
-  index.each(at => positions.push(at))
-  positions
-}
-
-data Unreadable {}
-
-// Fails once no reads are left.
-fn read(hash: u64, edit reads_left: Int) -> u64 {
-  if reads_left == 0 { fail Unreadable {} }
-  reads_left -= 1
-  hash
-}
-
-// Cleaning takes another route if `hash_of` can fail, whether or not it does.
-fn time_cleaning(edit index: HashIndex<u32>, can_fail: Bool, hash_of: fn(u32) -> u64) -> Duration {
-  var reads_left = Int(index.size())
-  if can_fail {
-    return time(() => index.clean_up(at => read(hash_of(at), edit reads_left)))
-  }
-
-  time(() => index.clean_up(hash_of))
-}
+fn batch_of(first: Int, last: Int) -> List<u32> { span(first, last).map(at => u32(at)) }
 
 fn status(position: u32) -> Str {
   if position < 1_000_000 {
@@ -60,7 +28,7 @@ fn count_orders(index: HashIndex<u32>, wanted: Str) -> Int {
 }
 
 fn open_orders<E>(edit index: HashIndex<u32>, hash_of: fn(u32) -> u64 fails E) fails E {
-  batch = span(1_500_000, 2_000_000)
+  batch = batch_of(1_500_000, 1_999_999)
   spent = time(() => index.insert_all(xxh64("open"), batch, hash_of))
   Console.print("the batch of open orders took {spent.ms()} ms")
   check(spent < 2s, "a batch that cleans takes under two seconds")
@@ -72,8 +40,8 @@ fn open_orders<E>(edit index: HashIndex<u32>, hash_of: fn(u32) -> u64 fails E) f
 
 fn check_orders_by_status() {
   var index = HashIndex<u32>.new()
-  index.insert_all(xxh64("delivered"), span(0, 1_000_000), status_hash)
-  index.insert_all(xxh64("cancelled"), span(1_000_000, 1_500_000), status_hash)
+  index.insert_all(xxh64("delivered"), batch_of(0, 999_999), status_hash)
+  index.insert_all(xxh64("cancelled"), batch_of(1_000_000, 1_499_999), status_hash)
   _ = index.remove_all(xxh64("cancelled"), at => status(at) == "cancelled")
   check(counts(index) == (1_000_000, 1_703_936, 500_000), "each removal left a marker")
 
@@ -81,11 +49,11 @@ fn check_orders_by_status() {
   open_orders(edit other, status_hash)
 
   before = visited(index)
-  var reads_left = 899_999
+  var disk = Disk { bad_read: 899_999 }
   has_failed = {
-    open_orders(edit index, at => read(status_hash(at), edit reads_left))
+    open_orders(edit index, at => disk.read(at, status_hash(at)))
     false
-  } catch Unreadable {
+  } catch BadRead {
     true
   }
 
@@ -93,8 +61,8 @@ fn check_orders_by_status() {
   check(counts(index) == (1_000_000, 1_703_936, 500_000), "the counts stay")
   check(count_orders(index, "open") == 0 and visited(index) == before, "the entries stay")
 
-  reads_left = 1_000_000
-  open_orders(edit index, at => read(status_hash(at), edit reads_left))
+  disk = Disk { bad_read: 1_000_000 }
+  open_orders(edit index, at => disk.read(at, status_hash(at)))
 }
 
 // The first million records share this many keys evenly, and the rest have one of their own.
@@ -102,11 +70,11 @@ fn even_hash(position: Int, keys: Int) -> u64 {
   if position < 1_000_000 { xxh64(u64(position % keys).le_bytes()) } else { xxh64("first") }
 }
 
-fn check_even_keys(keys: Int, can_fail: Bool) {
+fn check_even_keys<E>(keys: Int, hash_of: fn(u32) -> u64 fails E) fails E {
   batches =
     List.filled_by(keys, key => List.filled_by(1_000_000 / keys, at => u32(at * keys + key)))
   var index = HashIndex<u32>.new()
-  index.insert_all(xxh64("first"), span(1_000_000, 1_100_000), at => even_hash(at, keys))
+  index.insert_all(xxh64("first"), batch_of(1_000_000, 1_099_999), at => even_hash(at, keys))
   for key, batch in batches {
     index.insert_all(even_hash(key, keys), batch, at => even_hash(at, keys))
   }
@@ -114,9 +82,15 @@ fn check_even_keys(keys: Int, can_fail: Bool) {
   _ = index.remove_all(xxh64("first"), at => at >= 1_000_000)
   check(index.deletion_markers() > 0, "there's something to clean")
 
-  spent = time_cleaning(edit index, can_fail, at => even_hash(at, keys))
+  var hashed = 0
+  spent = time(() => index.clean_up(at => {
+    hashed += 1
+    hash_of(at)
+  }))
+
   Console.print("cleaning {keys} keys took {spent.ms()} ms")
   check(spent < 1s, "a cleaning takes under a second")
+  check(E is nothing or hashed <= index.size(), "one that can fail hashes no more than it holds")
   check(counts(index) == (1_000_000, 1_703_936, 0), "the table is clean, at the same size")
   for key, batch in batches {
     listed = index.find_all(even_hash(key, keys), at => at % keys == key)
@@ -125,8 +99,9 @@ fn check_even_keys(keys: Int, can_fail: Bool) {
 }
 
 fn main() {
-  for can_fail in [false, true] {
-    for keys in [10, 100, 1000, 10_000] { check_even_keys(keys, can_fail) }
+  for keys in [10, 100, 1000, 10_000] {
+    check_even_keys(keys, at => even_hash(at, keys))
+    check_even_keys(keys, at => fallible(even_hash(at, keys)))
   }
 
   check_orders_by_status()

@@ -3,16 +3,13 @@
 import hashindex { HashIndex }
 import random
 import splitmix { mix }
+import ../helpers { check, fallible }
 
 const count = 13 << 16
 
 // With unique keys a cleaning takes less time than filling, and with shared ones a few times as
 // much.
 const max_ratio = 25
-
-fn check(holds: Bool, rule: Str) {
-  if not holds { panic("it isn't true that {rule}") }
-}
 
 // How the records are shared out among the keys.
 type Sharing = evenly | few_have_most | half_are_unique
@@ -65,7 +62,7 @@ fn load(hashes: [u64]) -> HashIndex<u32> {
 }
 
 // Takes the best of three, since other scripts run beside this one.
-fn time(start: HashIndex<u32>, work: fn(edit HashIndex<u32>)) -> Duration {
+fn best_time<E>(start: HashIndex<u32>, work: fn(edit HashIndex<u32>) fails E) -> Duration fails E {
   var best = 1h
   for _ in 0..3 {
     var index = copy start
@@ -77,16 +74,8 @@ fn time(start: HashIndex<u32>, work: fn(edit HashIndex<u32>)) -> Duration {
   best
 }
 
-data Unreadable {}
-
-// Cleaning takes another route if `hash_of` can fail, whether or not it does.
-fn clean(edit index: HashIndex<u32>, hashes: [u64], can_fail: Bool) {
-  if not can_fail { return index.clean_up(at => hashes[at]) }
-  index.clean_up(at => hashes.get(at) else fail Unreadable {}) catch _ { panic("a read failed") }
-}
-
 fn main() {
-  filling = time(HashIndex<u32>.new(), index => {
+  filling = best_time(HashIndex<u32>.new(), index => {
     for position in u32(0)..count { index.insert_new(mix(position), position, at => mix(at)) }
   })
 
@@ -98,8 +87,12 @@ fn main() {
     index.remap(at => if shape.keeps(at, hashes) { at } else { none })
     check(index.deletion_markers() > 0, "there's something to clean")
 
-    for can_fail in [false, true] {
-      spent = time(index, table => clean(edit table, hashes, can_fail))
+    times = [
+      best_time(index, table => table.clean_up(at => hashes[at])),
+      best_time(index, table => table.clean_up(at => fallible(hashes[at]))),
+    ]
+
+    for spent in times {
       Console.print("{shape}: {spent.ms()} ms, where filling takes {filling.ms()}")
       check(spent < filling * max_ratio, "a cleaning takes time in proportion to the table")
     }

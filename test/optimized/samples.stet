@@ -1,14 +1,8 @@
 // Copies the first entries that are visited in each of many large indexes into one.
 import hashindex { HashIndex }
-import xxh { xxh64 }
+import ../helpers { check, position_hash }
 
 const sample_size = 100_000
-
-fn check(holds: Bool, rule: Str) {
-  if not holds { panic("it isn't true that {rule}") }
-}
-
-fn hash_of(position: u32) -> u64 { xxh64(u64(position).le_bytes()) }
 
 // The first positions of each index, as `each` comes to them and as `remap` asks about them.
 data Samples { visited: List<u32> = [], repaired: List<u32> = [] }
@@ -20,7 +14,7 @@ fn take_samples(indexes: Int, size: Size) -> Samples {
   for number in 0..indexes {
     var index = HashIndex<u32>.new(size)
     for position in u32(number * size)..u32((number + 1) * size) {
-      index.insert_new(hash_of(position), position, hash_of)
+      index.insert_new(position_hash(position), position, position_hash)
     }
 
     end = (number + 1) * sample_size / indexes
@@ -41,14 +35,14 @@ fn take_samples(indexes: Int, size: Size) -> Samples {
 fn check_spread(sample: [u32]) {
   var index = HashIndex<u32>.new(), hashed = 0, compared = 0
   for position in sample {
-    index.insert_new(hash_of(position), position, at => {
+    index.insert_new(position_hash(position), position, at => {
       hashed += 1
-      hash_of(at)
+      position_hash(at)
     })
   }
 
   for position in sample {
-    found = index.find(hash_of(position), at => {
+    found = index.find(position_hash(position), at => {
       compared += 1
       at == position
     })

@@ -1,61 +1,16 @@
 import sim
-import splitmix
 import xxh
-
-// In most of these tests a record's key is its position, and this is how keys are hashed.
-type Hashing = good | identity | same_tag | three_values | five_with_one_tag | constant
-
-fn Hashing.of(self, key: Int) -> u64 {
-  match self {
-    :good => splitmix.mix(u64(key))
-    :identity => u64(key)
-    :same_tag => u64(key) << 8
-    :three_values => u64(key % 3)
-    :five_with_one_tag => u64(key % 5) << 8
-    :constant => u64.max_value()
-  }
-}
-
-fn add(edit index: HashIndex<Int>, hashing: Hashing, key: Int) {
-  index.insert_new(hashing.of(key), key, at => hashing.of(at))
-}
-
-fn drop(edit index: HashIndex<Int>, hashing: Hashing, key: Int) -> Int? {
-  index.remove(hashing.of(key), at => at == key)
-}
-
-fn holds(index: HashIndex<Int>, hashing: Hashing, key: Int) -> Bool {
-  index.find(hashing.of(key), at => at == key) == key
-}
+import /test/helpers { fallible, visited }
+import ./tests/fixtures { Hashing, add, drop, filled, holds }
 
 data Unreadable { position: Int }
-
-// Its type says that it can fail, though it doesn't for any record that's indexed.
-fn read_hash(hashing: Hashing, position: Int, edit reads: Int) -> u64 {
-  if position < 0 { fail Unreadable { position } }
-  reads += 1
-  hashing.of(position)
-}
-
-// An index of the keys below `count`.
-fn filled(hashing: Hashing, count: Int) -> HashIndex<Int> {
-  var index = HashIndex<Int>.new()
-  for key in 0..count { add(edit index, hashing, key) }
-  index
-}
-
-fn positions(index: HashIndex<Int>) -> List<Int> {
-  var seen = List<Int>()
-  index.each(at => seen.push(at))
-  seen.sorted()
-}
 
 test "every entry is found, however poor the hash" {
   hashing = each(Hashing.all)
   count = each(0, 1, 13, 14, 300)
   index = filled(hashing, count)
   expect index.size() == count
-  expect positions(index) == List.filled_by(count, key => key)
+  expect visited(index).sorted() == List.filled_by(count, key => key)
   for key in 0..count + 20 { expect holds(index, hashing, key) == (key < count) }
 }
 
@@ -158,6 +113,11 @@ test "cleaning allocates nothing if hash_of can't fail" {
   expect allocated == 0 and cleanings > 0
 }
 
+fn counted(hash: u64, edit hashed: Int) -> u64 {
+  hashed += 1
+  fallible(hash)
+}
+
 test "if hash_of can fail, cleaning takes 16 bytes for each record that it hashes, and no more" {
   hashing = each(Hashing.good, Hashing.same_tag, Hashing.three_values)
   var index = filled(hashing, 832), cleanings = 0
@@ -166,9 +126,9 @@ test "if hash_of can fail, cleaning takes 16 bytes for each record that it hashe
     markers = index.deletion_markers()
     var hashed = 0
     allocated = sim.bytes_allocated(() => {
-      if key % 1000 == 0 { index.clean_up(at => read_hash(hashing, at, edit hashed)) }
+      if key % 1000 == 0 { index.clean_up(at => counted(hashing.of(at), edit hashed)) }
 
-      index.insert_new(hashing.of(key), key, at => read_hash(hashing, at, edit hashed))
+      index.insert_new(hashing.of(key), key, at => counted(hashing.of(at), edit hashed))
     })
 
     expect allocated == 16 * hashed
@@ -227,7 +187,7 @@ test "a reservation can be given up" {
   var index = filled(:same_tag, 3)
   expect index.find_or_reserve(0x300, 3, _ => false, at => Hashing.same_tag.of(at)) == :reserved
   expect index.remove(0x300, at => at == 3) == 3
-  expect positions(index) == [0, 1, 2]
+  expect visited(index).sorted() == [0, 1, 2]
 }
 
 test "a record that moved is found at its new position, and the rest where they were" {
@@ -266,7 +226,7 @@ test "remap follows a compaction" {
   hashing = each(Hashing.all)
   var index = filled(hashing, 100)
   index.remap(at => if at % 2 == 0 { at / 2 } else { none })
-  expect index.size() == 50 and positions(index) == List.filled_by(50, at => at)
+  expect index.size() == 50 and visited(index).sorted() == List.filled_by(50, at => at)
   for position in 0..50 {
     expect index.find(hashing.of(2 * position), at => at == position) == position
   }
@@ -276,7 +236,7 @@ test "each and remap reach every entry once, in a table of any size" {
   var index = HashIndex<Int>.new(13 << each(0..=13)), asked = List<Int>()
   keys = List.filled_by(min(index.capacity(), 5000), key => Int(key))
   for key in keys { add(edit index, :good, key) }
-  expect positions(index) == keys
+  expect visited(index).sorted() == keys
 
   index.remap(at => {
     asked.push(at)
@@ -290,9 +250,8 @@ test "each and remap reach every entry once, in a table of any size" {
 }
 
 test "a sample that's copied in the order of each hashes and compares few records" {
-  var visited = List<Int>(), sample = HashIndex<Int>.new(), hashed = 0, compared = 0
-  filled(:good, 50_000).each(key => visited.push(key))
-  for key in visited[..1000] {
+  var sample = HashIndex<Int>.new(), hashed = 0, compared = 0
+  for key in visited(filled(:good, 50_000))[..1000] {
     _ = sample.find_or_reserve(
       Hashing.good.of(key),
       key,
@@ -317,7 +276,7 @@ test "a hash_of that gives the wrong hashes loses no position" {
   index.remap(at => if at < 200 { at } else { none })
   index.clean_up(at => Hashing.three_values.of(at))
   expect index.size() == 200 and index.deletion_markers() == 0
-  expect positions(index) == List.filled_by(200, key => key)
+  expect visited(index).sorted() == List.filled_by(200, key => key)
 }
 
 test "a closure's failure reaches the caller" {
@@ -331,7 +290,7 @@ test "a closure's failure reaches the caller" {
     position => fail Unreadable { position },
     _ => 0,
   ) fails Unreadable { position: 0 }
-  expect positions(index) == [0]
+  expect visited(index).sorted() == [0]
 }
 
 // A record's key is an id, which is also its hash.
@@ -366,7 +325,7 @@ test "a move by a wrong hash that has the right tag leaves the entry under its t
 
   expect index.size() == 1000 and index.capacity() == 1664
   expect index.find(7, at => at == 5) == 5
-  expect positions(index).count(at => at == 5) == 1 and not positions(index).has(0)
+  expect visited(index).count(at => at == 5) == 1 and not visited(index).has(0)
 }
 
 test "a move that's refused says why" {

@@ -3,27 +3,8 @@ import hashindex { HashIndex, NotIndexed }
 import random
 import sim
 import xxh { xxh64 }
-
-fn span(first: Int, last: Int) -> List<Int> { List.filled_by(last - first + 1, at => first + at) }
-
-fn counts(index: HashIndex<Int>) -> (Int, Int, Int) {
-  (index.size(), index.capacity(), index.deletion_markers())
-}
-
-fn visited(index: HashIndex<Int>) -> List<Int> {
-  var positions = List<Int>()
-  index.each(at => positions.push(at))
-  positions
-}
-
-fn index_of(hashes: [u64], capacity: Size = 0) -> HashIndex<Int> {
-  var index = HashIndex<Int>.new(capacity)
-  for position, hash in hashes { index.insert_new(hash, position, at => hashes[at]) }
-  index
-}
-
-// Positions 0 to 103, at capacity, all under the hash 7.
-fn full_index() -> HashIndex<Int> { index_of(List.filled(104, u64(7)), capacity: 104) }
+import /test/helpers { BadRead, Disk, counts, span, visited }
+import ./fixtures { fail_each_read, full_index, index_of, snapshot }
 
 fn no_hash(position: Int) -> u64 { panic("{position} was hashed") }
 
@@ -125,21 +106,13 @@ fn index_due_for_cleaning() -> HashIndex<Int> {
   index
 }
 
-// Reads are numbered from 0, in each call.
-data BadRead { number: Int }
-
 test "a change can fail at any read, and then reads no more and keeps the old entry" {
   var index = index_due_for_cleaning()
   before = visited(index)
   for number in 0..56 {
-    var reads = 0
-    expect index.change_key(8, 7, 9, _ => {
-      reads += 1
-      if reads > number { fail BadRead { number } }
-      7
-    }) fails BadRead { number }
-
-    expect reads == number + 1
+    var disk = Disk { bad_read: number }
+    expect index.change_key(8, 7, 9, at => disk.read(at, u64(7))) fails BadRead { number }
+    expect disk.asked.size == number + 1
     expect counts(index) == (104, 104, 8) and visited(index) == before
     expect index.find_all(7, _ => true) == span(8, 103)
     expect index.find_all(9, _ => true) == span(0, 7)
@@ -168,30 +141,6 @@ test "a wrong old hash that has the right tag changes the position's one entry" 
   expect index.find_all(7, _ => true) == [] and index.find_all(9, _ => true) == [0]
 }
 
-// Makes the change until it succeeds, failing each of its reads in turn. Returns what it then
-// hashed.
-fn retry_change(edit index: HashIndex<Int>, hashes: [u64], position: Int, hash: u64) -> List<Int> {
-  before = (counts(index), visited(index))
-  var bad_read = 0
-  loop {
-    var hashed = List<Int>()
-    {
-      index.change_key(position, hashes[position], hash, at => {
-        expect at != position
-        if hashed.size == bad_read { fail BadRead { number: bad_read } }
-        hashed.push(at)
-        hashes[at]
-      })
-
-      return hashed
-    } catch BadRead { number } {
-      expect number == bad_read and (counts(index), visited(index)) == before
-      expect index.find(hashes[position], at => at == position) == position
-      bad_read += 1
-    }
-  }
-}
-
 // With few hashes, most entries are far from home and have to be hashed.
 type HashCount = Int where 2 <= it <= 12
 
@@ -205,17 +154,22 @@ test "a change leaves what a removal and an addition do, however many reads fail
   var index = index_of(hashes), plain = index_of(hashes)
   for _ in 0..200 {
     (position, hash) = (rng.below(104), choices[rng.below(hash_count)])
-    var plainly_hashed = List<Int>()
+    var plain_disk = Disk {}
     if hash != hashes[position] {
       expect plain.remove(hashes[position], at => at == position) == position
-      plain.insert_new(hash, position, at => {
-        plainly_hashed.push(at)
-        hashes.get(at) else fail BadRead { number: at }
-      })
+      plain.insert_new(hash, position, at => plain_disk.read(at, hashes[at]))
     }
 
-    expect retry_change(edit index, hashes, position, hash) == plainly_hashed
-    expect counts(index) == counts(plain) and visited(index) == visited(plain)
+    hashed = fail_each_read(edit index, [hashes[position]], (table, disk) => {
+      table.change_key(position, hashes[position], hash, at => {
+        expect at != position
+        disk.read(at, hashes[at])
+      }) catch NotIndexed {
+        panic("{position} wasn't found")
+      }
+    })
+
+    expect hashed == plain_disk.asked and snapshot(index) == snapshot(plain)
     hashes[position] = hash
   }
 

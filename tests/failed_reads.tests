@@ -2,19 +2,8 @@
 import hashindex { HashIndex }
 import random
 import xxh { xxh64 }
-
-// Reads are numbered from 0, in each call.
-data BadRead { number: Int }
-
-// Counts a call's reads, and fails one of them.
-type Disk { bad_read: Int?, reads: Int = 0 }
-
-fn Disk.read(edit self, hash: u64) -> u64 fails BadRead {
-  number = @reads
-  @reads += 1
-  if number == @bad_read { fail BadRead { number } }
-  hash
-}
+import /test/helpers { BadRead, Disk, counts, visited }
+import ./fixtures { NoHash, fail_each_read, full_index }
 
 fn add_name(edit index: HashIndex<u32>, names: [Text], position: Int, bad_read: Int?) -> Bool {
   var disk = Disk { bad_read }
@@ -22,7 +11,7 @@ fn add_name(edit index: HashIndex<u32>, names: [Text], position: Int, bad_read: 
     xxh64(names[position]),
     u32(position),
     at => names[at] == names[position],
-    at => disk.read(xxh64(names[at])),
+    at => disk.read(at, xxh64(names[at])),
   )
 
   lookup is :reserved
@@ -55,42 +44,24 @@ fn hash(key: Int) -> u64 {
   if key < 200 { 7 } else { 9 }
 }
 
-// Positions 0 to 103, at capacity, less the first few.
-fn full_index(removed: Int = 0) -> HashIndex<Int> {
-  var index = HashIndex<Int>.new(104)
-  for key in 0..104 { index.insert_new(7, key, hash) }
-  for key in 0..removed { expect index.remove(7, at => at == key) == key }
-  index
-}
-
-fn counts(index: HashIndex<Int>) -> (Int, Int, Int) {
-  (index.size(), index.capacity(), index.deletion_markers())
-}
-
 fn finds_just(index: HashIndex<Int>, first: Int, last: Int) -> Bool {
   every key in 0..200 {
     (index.find(7, at => at == key) == key) == (first <= key <= last)
   }
 }
 
-fn visited(index: HashIndex<Int>) -> List<Int> {
-  var positions = List<Int>()
-  index.each(at => positions.push(at))
-  positions
-}
-
 test "growing can fail at any read, and then reads no more and changes nothing" {
   var index = full_index()
   for number in 0..56 {
     var disk = Disk { bad_read: number }
-    expect index.insert_new(7, 104, _ => disk.read(7)) fails BadRead { number }
-    expect disk.reads == number + 1
+    expect index.insert_new(7, 104, at => disk.read(at, hash(at))) fails BadRead { number }
+    expect disk.asked.size == number + 1
     expect counts(index) == (104, 104, 0) and finds_just(index, 0, 103)
   }
 
-  var disk = Disk { bad_read: none }
-  index.insert_new(7, 104, _ => disk.read(7))
-  expect disk.reads == 56
+  var disk = Disk {}
+  index.insert_new(7, 104, at => disk.read(at, hash(at)))
+  expect disk.asked.size == 56
   expect counts(index) == (105, 208, 0) and finds_just(index, 0, 104)
 }
 
@@ -98,18 +69,17 @@ test "clean_up can fail at any read, and then reads no more and changes nothing"
   var index = full_index(removed: 20)
   for number in 0..56 {
     var disk = Disk { bad_read: number }
-    expect index.clean_up(_ => disk.read(7)) fails BadRead { number }
-    expect disk.reads == number + 1
+    expect index.clean_up(at => disk.read(at, hash(at))) fails BadRead { number }
+    expect disk.asked.size == number + 1
     expect counts(index) == (84, 104, 20) and finds_just(index, 20, 103)
   }
 
-  var disk = Disk { bad_read: none }
-  index.clean_up(_ => disk.read(7))
-  expect disk.reads == 56
+  var disk = Disk {}
+  index.clean_up(at => disk.read(at, hash(at)))
+  expect disk.asked.size == 56
   expect counts(index) == (84, 104, 0) and finds_just(index, 20, 103)
 }
 
-data NoHash {}
 data NoMatch {}
 
 test "an add that sets off a cleaning fails with it, and changes nothing" {
@@ -121,8 +91,8 @@ test "an add that sets off a cleaning fails with it, and changes nothing" {
   expect index.find_or_reserve(9, 208, at => at == 208, _ => fail NoHash {}) fails NoHash {}
   expect counts(index) == (92, 104, 20) and visited(index) == before
 
-  var disk = Disk { bad_read: none }
-  expect index.find_or_reserve(9, 208, at => at == 208, at => disk.read(hash(at))) == :reserved
+  var disk = Disk {}
+  expect index.find_or_reserve(9, 208, at => at == 208, at => disk.read(at, hash(at))) == :reserved
   expect counts(index) == (93, 104, 0)
 }
 
@@ -139,14 +109,19 @@ test "a call that needs no hash succeeds, though every read would fail" {
 
 test "matches and hash_of each fail with their own error, and matches is asked first" {
   var index = full_index(), disk = Disk { bad_read: 0 }
-  expect index.find_or_reserve(7, 104, _ => fail NoMatch {}, _ => disk.read(7)) fails NoMatch {}
-  expect disk.reads == 0
+  expect index.find_or_reserve(
+    7,
+    104,
+    _ => fail NoMatch {},
+    at => disk.read(at, hash(at)),
+  ) fails NoMatch {}
+  expect disk.asked.size == 0
 
   expect index.find_or_reserve(
     7,
     104,
     at => if at < 104 { false } else { fail NoMatch {} },
-    _ => disk.read(7),
+    at => disk.read(at, hash(at)),
   ) fails BadRead { number: 0 }
   expect counts(index) == (104, 104, 0) and finds_just(index, 0, 103)
 }
@@ -154,9 +129,9 @@ test "matches and hash_of each fail with their own error, and matches is asked f
 type Call = find_or_reserve(Int) | insert_new(Int) | remove(Int) | clean_up
 
 // Only a record that's indexed may be read.
-fn Disk.read_at(edit self, position: Int, hashes: [u64], indexed: [Int]) -> u64 fails BadRead {
+fn read_indexed(edit disk: Disk, position: Int, hashes: [u64], indexed: [Int]) -> u64 {
   expect indexed.has(position)
-  @read(hashes[position])
+  disk.read(position, hashes[position])
 }
 
 fn Call.make(self, edit index: HashIndex<Int>, hashes: [u64], edit disk: Disk) {
@@ -166,43 +141,15 @@ fn Call.make(self, edit index: HashIndex<Int>, hashes: [u64], edit disk: Disk) {
       hashes[key],
       key,
       at => if indexed.has(at) { at == key } else { panic("{at} isn't indexed") },
-      at => disk.read_at(at, hashes, indexed),
+      at => read_indexed(edit disk, at, hashes, indexed),
     )
-    :insert_new(key) => index.insert_new(hashes[key], key, at => disk.read_at(at, hashes, indexed))
+    :insert_new(key) =>
+      index.insert_new(hashes[key], key, at => read_indexed(edit disk, at, hashes, indexed))
     :remove(key) => _ = index.remove(
       hashes[key],
-      at => disk.read_at(at, hashes, indexed) == hashes[key] and at == key,
+      at => read_indexed(edit disk, at, hashes, indexed) == hashes[key] and at == key,
     )
-    :clean_up => index.clean_up(at => disk.read_at(at, hashes, indexed))
-  }
-}
-
-// The records that a lookup of each hash compares, in order, if none of them matches.
-fn compared(index: HashIndex<Int>, hashes: [u64]) -> List<List<Int>> {
-  hashes.map(wanted => {
-    var positions = List<Int>()
-    _ = index.find(wanted, at => {
-      positions.push(at)
-      false
-    })
-
-    positions
-  })
-}
-
-// Makes the call until it succeeds, failing each of its reads in turn.
-fn Call.retry(self, edit index: HashIndex<Int>, hashes: [u64], different_hashes: [u64]) {
-  before = (counts(index), visited(index), compared(index, different_hashes))
-  var disk = Disk { bad_read: 0 }
-  loop {
-    {
-      @make(edit index, hashes, edit disk)
-      return
-    } catch BadRead { number } {
-      expect number == disk.bad_read and disk.reads == number + 1
-      expect (counts(index), visited(index), compared(index, different_hashes)) == before
-      disk = Disk { bad_read: number + 1 }
-    }
+    :clean_up => index.clean_up(at => read_indexed(edit disk, at, hashes, indexed))
   }
 }
 
@@ -217,16 +164,22 @@ test "no read that fails changes anything, whatever calls came before" (
   different_hashes = List.filled_by(hash_count, at => seed +% u64(at))
   hashes = List.filled_by(200, _ => different_hashes[rng.below(hash_count)])
   for key in 0..hashes.size {
-    call: Call = if rng.below(2) == 0 { :find_or_reserve(key) } else { :insert_new(key) }
-    call.retry(edit index, hashes, different_hashes)
+    var calls: List<Call> = [
+      if rng.below(2) == 0 { :find_or_reserve(key) } else { :insert_new(key) },
+    ]
     keys.push(key)
-
     if keys.size == 104 and key < 190 or rng.below(8) == 0 {
-      Call.remove(keys.swap_remove(rng.below(keys.size)))
-        .retry(edit index, hashes, different_hashes)
+      calls.push(:remove(keys.swap_remove(rng.below(keys.size))))
     }
 
-    if rng.below(60) == 0 { Call.clean_up.retry(edit index, hashes, different_hashes) }
+    if rng.below(60) == 0 { calls.push(:clean_up) }
+    for call in calls {
+      _ = fail_each_read(
+        edit index,
+        different_hashes,
+        (table, disk) => call.make(edit table, hashes, edit disk),
+      )
+    }
   }
 
   for key, its_hash in hashes {
@@ -236,13 +189,9 @@ test "no read that fails changes anything, whatever calls came before" (
 
 test "a visit that fails comes to no more positions" {
   index = full_index()
-  var disk = Disk { bad_read: 19 }, seen = List<Int>()
-  expect index.each(at => {
-    seen.push(at)
-    _ = disk.read(7)
-  }) fails BadRead { number: 19 }
-
-  expect seen == visited(index)[..20]
+  var disk = Disk { bad_read: 19 }
+  expect index.each(at => disk.read(at, ())) fails BadRead { number: 19 }
+  expect disk.asked == visited(index)[..20]
 }
 
 test "an index that a repair has emptied is cleaned without a hash, and its copy is untouched" {

@@ -1,17 +1,11 @@
 // Copies a sample of each of many indexes into one, however those were built.
 import hashindex { HashIndex }
 import random
-import splitmix
+import /test/helpers { visited }
+import ./fixtures { Hashing, add }
 
-// A record's key is its position.
-type Hashing = good | identity
-
-fn Hashing.of(self, key: Int) -> u64 {
-  match self {
-    :good => splitmix.mix(u64(key))
-    :identity => u64(key)
-  }
-}
+// These give every key a hash of its own, with any tag.
+type EvenHashing = Hashing where it is :good | :identity
 
 // The ways that an entry can come to be under its key.
 type Arrival = insert_new | find_or_reserve | insert_all | change_key
@@ -19,7 +13,7 @@ type Arrival = insert_new | find_or_reserve | insert_all | change_key
 fn Arrival.add(self, edit index: HashIndex<Int>, hashing: Hashing, key: Int) {
   hash = hashing.of(key)
   match self {
-    :insert_new => index.insert_new(hash, key, at => hashing.of(at))
+    :insert_new => add(edit index, hashing, key)
     :find_or_reserve => _ = index.find_or_reserve(hash, key, at => at == key, at => hashing.of(at))
     :insert_all => index.insert_all(hash, [key], at => hashing.of(at))
     :change_key => {
@@ -43,24 +37,22 @@ fn Ending.apply(self, edit index: HashIndex<Int>, hashing: Hashing) {
   index.clean_up(at => hashing.of(at))
 }
 
+// The positions, in the order that `remap` or else `each` comes to them.
 fn walk_order(edit index: HashIndex<Int>, should_remap: Bool) -> List<Int> {
-  var visited = List<Int>()
-  if should_remap {
-    index.remap(at => {
-      visited.push(at)
-      at
-    })
-  } else {
-    index.each(at => visited.push(at))
-  }
+  if not should_remap { return visited(index) }
+  var positions = List<Int>()
+  index.remap(at => {
+    positions.push(at)
+    at
+  })
 
-  visited
+  positions
 }
 
 // How many records a lookup compares on average, once these have been copied to a new index.
 fn mean_compared(sample: [Int], hashing: Hashing) -> F64 {
   var index = HashIndex<Int>.new(), compared = 0
-  for key in sample { index.insert_new(hashing.of(key), key, at => hashing.of(at)) }
+  for key in sample { add(edit index, hashing, key) }
   for key in sample {
     expect index.find(hashing.of(key), at => {
       compared += 1
@@ -75,7 +67,7 @@ type SourceSize = Int where 200 <= it <= 800
 type SampleSize = Int where 5 <= it <= 40
 
 test "samples from many indexes spread out in one" (
-  hashing: Hashing,
+  hashing: EvenHashing,
   arrival: Arrival,
   ending: Ending,
   source_size: SourceSize,

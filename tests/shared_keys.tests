@@ -3,40 +3,11 @@ import hashindex { HashIndex }
 import sim
 import splitmix
 import xxh { xxh64 }
+import /test/helpers { BadRead, Disk, counts, span }
+import ./fixtures { NoHash, fail_each_read, full_index, index_of, snapshot }
 
-// Questions are numbered from 0, in each call.
-data BadRead { number: Int }
-
-// Notes the positions that a call asks about, and fails one of its questions.
-type Disk { bad_read: Int? = none, asked: List<Int> = [] }
-
-fn Disk.read<T: Plain>(edit self, position: Int, answer: T) -> T fails BadRead {
-  number = @asked.size
-  @asked.push(position)
-  if number == @bad_read { fail BadRead { number } }
-  answer
-}
-
-fn span(first: Int, last: Int) -> List<Int> { List.filled_by(last - first + 1, at => first + at) }
-
-// Positions 0 to 103, at capacity, all under the hash 7.
-fn full_index() -> HashIndex<Int> {
-  var index = HashIndex<Int>.new(104)
-  for position in 0..104 { index.insert_new(7, position, _ => 7) }
-  index
-}
-
-fn counts(index: HashIndex<Int>) -> (Int, Int, Int) {
-  (index.size(), index.capacity(), index.deletion_markers())
-}
-
-fn visited(index: HashIndex<Int>) -> List<Int> {
-  var positions = List<Int>()
-  index.each(at => positions.push(at))
-  positions
-}
-
-fn index_of(customers: [Text]) -> HashIndex<Int> {
+// The last order is added first.
+fn by_customer(customers: [Text]) -> HashIndex<Int> {
   var index = HashIndex<Int>.new()
   for position, name in reverse customers {
     index.insert_new(xxh64(name), position, at => xxh64(customers[at]))
@@ -53,7 +24,7 @@ fn orders_of(index: HashIndex<Int>, customers: [Text], name: Str) -> List<Int> f
 
 test "each customer's orders are listed in ascending order, and counted" {
   customers: List<Text> = ["ann", "bob", "ann", "cy", "ann", "bob", "ann"]
-  index = index_of(customers)
+  index = by_customer(customers)
   expect orders_of(index, customers, "ann") == [0, 2, 4, 6]
   expect orders_of(index, customers, "bob") == [1, 5]
   expect orders_of(index, customers, "dee") == []
@@ -61,7 +32,7 @@ test "each customer's orders are listed in ascending order, and counted" {
 
 test "some of a customer's orders can be removed, and others added and moved" {
   var customers: List<Text> = ["ann", "bob", "ann", "cy", "ann", "bob", "ann"]
-  var index = index_of(customers)
+  var index = by_customer(customers)
   expect index.remove_all(xxh64("ann"), at => customers[at] == "ann" and at > 1) == [2, 4, 6]
   expect counts(index) == (4, 13, 0)
   expect index.remove_all(xxh64("ann"), at => customers[at] == "ann" and at > 1) == []
@@ -79,8 +50,7 @@ fn crowded_hashes(keys: Int) -> List<u64> {
 
 // It has markers too.
 fn crowded_index(hashes: [u64]) -> HashIndex<Int> {
-  var index = HashIndex<Int>.new()
-  for position, hash in hashes { index.insert_new(hash, position, at => hashes[at]) }
+  var index = index_of(hashes)
   index.remap(at => if at % 7 == 0 { none } else { at })
   index
 }
@@ -145,7 +115,7 @@ test "removing all leaves the index that removing them one at a time would" {
       expect singly.remove(hash, at => at == gone) == gone
     }
 
-    expect counts(together) == counts(singly) and visited(together) == visited(singly)
+    expect snapshot(together) == snapshot(singly)
   }
 }
 
@@ -169,38 +139,31 @@ test "keys that share a tag are told apart, and one with another tag isn't asked
 
 // Adds a batch under the hash 9 to an index whose entries all have the hash 7, failing each read in
 // turn. Returns the positions that were read once none failed.
-fn retry_batch(edit index: HashIndex<Int>, batch: [Int]) -> List<Int> {
-  before = (counts(index), visited(index), index.find_all(7, _ => true))
-  var disk = Disk { bad_read: 0 }
-  loop {
-    {
-      index.insert_all(9, batch, at => disk.read(at, u64(7)))
-      expect index.find_all(7, _ => true) == before.2 and index.find_all(9, _ => true) == batch
-      return disk.asked
-    } catch BadRead { number } {
-      expect number == disk.bad_read and disk.asked.size == number + 1
-      expect (counts(index), visited(index), index.find_all(7, _ => true)) == before
-      expect index.find_all(9, _ => true) == []
-      disk = Disk { bad_read: number + 1 }
-    }
-  }
+fn add_batch(edit index: HashIndex<Int>, batch: [Int]) -> List<Int> {
+  listed = index.find_all(7, _ => true)
+  asked = fail_each_read(
+    edit index,
+    [7, 9],
+    (table, disk) => table.insert_all(9, batch, at => disk.read(at, u64(7))),
+  )
+
+  expect index.find_all(7, _ => true) == listed and index.find_all(9, _ => true) == batch
+  asked
 }
 
 test "a batch that takes several doublings can fail at any read, and then changes nothing" {
   (last, expected) = each((599, (504, 832, 0)), (511, (416, 416, 0)), (304, (209, 416, 0)))
   var index = full_index()
-  expect retry_batch(edit index, span(200, last)) == span(0, 103)
+  expect add_batch(edit index, span(200, last)) == span(0, 103)
   expect counts(index) == expected
 }
 
 test "a batch that takes one doubling reads just what a single entry would" {
   var index = full_index(), single = full_index(), disk = Disk {}
   single.insert_new(9, 200, at => disk.read(at, u64(7)))
-  expect retry_batch(edit index, span(200, each(200, 303))) == disk.asked
+  expect add_batch(edit index, span(200, each(200, 303))) == disk.asked
   expect index.capacity() == 208 and disk.asked.size == 56
 }
-
-data NoHash {}
 
 fn index_with_markers() -> HashIndex<Int> {
   var index = full_index()
@@ -211,9 +174,9 @@ fn index_with_markers() -> HashIndex<Int> {
 
 test "an empty batch changes nothing, and reads nothing" {
   var index = if each(false, true) { index_with_markers() } else { full_index() }
-  before = (counts(index), visited(index))
+  before = snapshot(index)
   index.insert_all(9, [], _ => fail NoHash {})
-  expect (counts(index), visited(index)) == before
+  expect snapshot(index) == before
 }
 
 test "a batch that fits beside the markers reads nothing" {
@@ -227,7 +190,7 @@ test "a larger batch cleans the table, or grows it if the entries need the room"
   var index = index_with_markers()
   expect index.insert_all(9, span(200, last), _ => fail NoHash {}) fails NoHash {}
   expect counts(index) == (84, 104, 20)
-  expect retry_batch(edit index, span(200, last)).all(at => 20 <= at < 104)
+  expect add_batch(edit index, span(200, last)).all(at => 20 <= at < 104)
   expect counts(index) == expected
 }
 

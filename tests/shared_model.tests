@@ -1,6 +1,8 @@
 // Compares an index whose keys are shared with a plain search of its records, through every call.
 import hashindex { HashIndex, NotIndexed }
 import random
+import /test/helpers { BadRead, Disk }
+import ./fixtures { snapshot }
 
 // A record is just its key. A position whose record has gone is never used again.
 type Store { records: List<Int?> = [], index: HashIndex<Int>, rng: random.Rng }
@@ -10,24 +12,16 @@ const key_count = 8
 // The keys share two tags, and the first and last share a whole hash.
 fn hash(key: Int) -> u64 { u64(key % 7 * 128) }
 
-data Unreadable {}
-
-type Disk { reads_left: Int }
-
-// Only a record that's indexed may be read, and none after a read has failed.
-fn Disk.read(edit self, records: [Int?], position: Int) -> Int fails Unreadable {
-  key = records[position] else panic("{position} isn't indexed")
-  if @reads_left < 0 { panic("{position} was read after a failure") }
-  @reads_left -= 1
-  if @reads_left < 0 { fail Unreadable {} }
-  key
+// Only a record that's indexed may be read.
+fn read_key(edit disk: Disk, records: [Int?], position: Int) -> Int fails BadRead {
+  disk.read(position, records[position] else panic("{position} isn't indexed"))
 }
 
 fn Store.positions_of(self, key: Int) -> List<Int> {
   List.filled_by(@records.size, at => Int(at)).filter(at => @records[at] == key)
 }
 
-fn Store.insert_all(edit self, key: Int, count: Size, edit disk: Disk) fails Unreadable {
+fn Store.insert_all(edit self, key: Int, count: Size, edit disk: Disk) fails BadRead {
   var batch = List.filled_by(count, at => @records.size + at), capacity = @index.capacity()
   @rng.shuffle(edit batch)
   (size, markers) = (@index.size() + count, @index.deletion_markers())
@@ -36,7 +30,7 @@ fn Store.insert_all(edit self, key: Int, count: Size, edit disk: Disk) fails Unr
 
   @index.insert_all(hash(key), batch, at => {
     if not needs_upkeep { panic("{at} was hashed for no reason") }
-    hash(disk.read(@records, at))
+    hash(read_key(edit disk, @records, at))
   })
 
   @records.grow_by(count, key)
@@ -48,15 +42,18 @@ fn Store.insert_all(edit self, key: Int, count: Size, edit disk: Disk) fails Unr
   }
 }
 
-fn Store.remove_all(edit self, key: Int, spacing: Int, edit disk: Disk) fails Unreadable {
+fn Store.remove_all(edit self, key: Int, spacing: Int, edit disk: Disk) fails BadRead {
   capacity = @index.capacity()
-  gone = @index.remove_all(hash(key), at => disk.read(@records, at) == key and at % spacing == 0)
+  gone = @index.remove_all(
+    hash(key),
+    at => read_key(edit disk, @records, at) == key and at % spacing == 0,
+  )
   expect gone == @positions_of(key).filter(at => at % spacing == 0)
   expect @index.capacity() == capacity
   for position in gone { @records[position] = none }
 }
 
-fn Store.make_random_call(edit self, edit disk: Disk) fails Unreadable {
+fn Store.make_random_call(edit self, edit disk: Disk) fails BadRead {
   (key, end) = (@rng.below(key_count), @records.size)
   some_position = @rng.choice(@positions_of(key))
   match @rng.below(13) {
@@ -64,7 +61,7 @@ fn Store.make_random_call(edit self, edit disk: Disk) fails Unreadable {
     1..=3 => @insert_all(key, @rng.below(40), edit disk)
     4..=5 => @remove_all(key, 1 + @rng.below(3), edit disk)
     6 => {
-      @index.insert_new(hash(key), end, at => hash(disk.read(@records, at)))
+      @index.insert_new(hash(key), end, at => hash(read_key(edit disk, @records, at)))
       @records.push(key)
     }
     7 => {
@@ -72,7 +69,7 @@ fn Store.make_random_call(edit self, edit disk: Disk) fails Unreadable {
         hash(key),
         end,
         at => @records[at] == key,
-        at => hash(disk.read(@records, at)),
+        at => hash(read_key(edit disk, @records, at)),
       )
 
       expect if lookup is :found(at) { @records[at] == key } else { some_position is none }
@@ -100,7 +97,7 @@ fn Store.make_random_call(edit self, edit disk: Disk) fails Unreadable {
         position,
         hash(key),
         hash(other),
-        at => hash(disk.read(@records, at)),
+        at => hash(read_key(edit disk, @records, at)),
       ) catch NotIndexed {
         panic("{position} wasn't found")
       }
@@ -111,23 +108,17 @@ fn Store.make_random_call(edit self, edit disk: Disk) fails Unreadable {
       @index.remap(at => end - 1 - at)
       @records.reverse()
     } else {
-      @index.clean_up(at => hash(disk.read(@records, at)))
+      @index.clean_up(at => hash(read_key(edit disk, @records, at)))
     }
   }
-}
-
-fn snapshot(index: HashIndex<Int>) -> (Int, Int, List<Int>) {
-  var visited = List<Int>()
-  index.each(at => visited.push(at))
-  (index.capacity(), index.deletion_markers(), visited)
 }
 
 test "each key lists what a search of the records finds, after any calls and failures" (seed: u64) {
   var store = Store { index: HashIndex<Int>.new(), rng: random.new(seed) }
   for _ in 0..60 {
     before = snapshot(store.index)
-    var disk = Disk { reads_left: store.rng.below(if store.rng.below(3) == 0 { 50 } else { 5000 }) }
-    store.make_random_call(edit disk) catch Unreadable { expect snapshot(store.index) == before }
+    var disk = Disk { bad_read: store.rng.below(if store.rng.below(3) == 0 { 50 } else { 5000 }) }
+    store.make_random_call(edit disk) catch BadRead { expect snapshot(store.index) == before }
 
     expect store.index.size() == store.records.count(record => record is not none)
     for key in 0..key_count {

@@ -164,6 +164,7 @@ pub inline fn HashIndex.insert_new<Position: Number, E>(
 
   if @upkeep() is some(upkeep) { @make_room(upkeep, hash_of) }
 
+  prove @slots.is_sound()
   @slots.add(hash, position)
 }
 
@@ -322,6 +323,7 @@ pub inline fn HashIndex.change_key<Position: Number, E>(
   @slots.erase(slot)
   proof only_others_remain(old self, self, old_hash, position, hash_of)
   prove @slots.is_sound() and @slots.count(:entry) < 13 * @slots.groups()
+  prove @upkeep() is none or @upkeep() == :clean
   @insert_new(new_hash, position, hash_of) catch error {
     // The addition has changed nothing, so the slot is still as the removal left it.
     @slots.restore(slot, tag_of(old_hash))

@@ -125,6 +125,12 @@ pub fn IndexedList.change_key(edit self, position: Size, key: Key) {
   proof count_covers_every_entry(@index)
   old_key = replace(edit @keys[position], key)
   prove @index.has_once(old_key.hash, position)
+  prove every hash: u64 {
+    every at: Int {
+      if @index.has(hash, at) { 0 <= at < @keys.size }
+    }
+  }
+
   @index.change_key(position, old_key.hash, key.hash, at => {
     if at == position { panic("the record that's changing was hashed") }
     @keys[at].hash

@@ -285,7 +285,9 @@ pub inline fn Slots.add(edit self, hash: u64, position: Position) {
   claim @has_added(old self, Entry(hash, position))
 
   var probe = Probe(hash, @groups())
-  @count_entry(@place(edit probe, tag_of(hash), Entry(hash, position)))
+  replaced = @place(edit probe, tag_of(hash), Entry(hash, position))
+  prove if (old self).is_sound() and replaced == deleted { @markers > 0 }
+  @count_entry(replaced)
   @stir_history(hash)
 }
 

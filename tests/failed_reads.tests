@@ -1,9 +1,10 @@
-// Tries a `hash_of` that fails, as one does when it can't read a record from a disk.
+// Tries functions that fail, as they do when they can't read a record from a disk. The failures of
+// batches, listings, changes of key and visits are with those calls' other tests.
 import hashindex { HashIndex }
 import random
 import xxh { xxh64 }
 import /test/helpers { BadRead, Disk, counts, visited }
-import ./fixtures { NoHash, fail_each_read, full_index }
+import ./fixtures { NoHash, fail_each_read, filled, full_index }
 
 fn add_name(edit index: HashIndex<u32>, names: [Text], position: Int, bad_read: Int?) -> Bool {
   var disk = Disk { bad_read }
@@ -187,20 +188,18 @@ test "no read that fails changes anything, whatever calls came before" (
   }
 }
 
-test "a visit that fails comes to no more positions" {
-  index = full_index()
-  var disk = Disk { bad_read: 19 }
-  expect index.each(at => disk.read(at, ())) fails BadRead { number: 19 }
-  expect disk.asked == visited(index)[..20]
-}
+data Unreadable { position: Int }
 
-test "an index that a repair has emptied is cleaned without a hash, and its copy is untouched" {
-  var index = full_index()
-  (other, order) = (copy index, visited(index))
-  index.remap(_ => none)
-  expect counts(index) == (0, 104, 96) and visited(index) == []
-
-  expect index.clean_up(_ => fail NoHash {}) succeeds
-  expect counts(index) == (0, 104, 0)
-  expect counts(other) == (104, 104, 0) and visited(other) == order
+test "a closure's failure reaches the caller" {
+  var index = filled(:identity, 1)
+  expect index.find(0, position => fail Unreadable { position }) fails Unreadable { position: 0 }
+  expect index.each(position => fail Unreadable { position }) fails Unreadable { position: 0 }
+  expect index.remove(0, position => fail Unreadable { position }) fails Unreadable { position: 0 }
+  expect index.find_or_reserve(
+    0,
+    1,
+    position => fail Unreadable { position },
+    _ => 0,
+  ) fails Unreadable { position: 0 }
+  expect visited(index).sorted() == [0]
 }

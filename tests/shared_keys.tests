@@ -201,29 +201,6 @@ test "a batch cleans the table without allocating, if hash_of can't fail" {
   expect counts(index) == (104, 104, 0)
 }
 
-test "cleaning crowded keys allocates nothing, or 16 bytes for each hash if hash_of can fail" {
-  keys = each(10, 100, 1000, 10_000)
-  var index = HashIndex<Int>.new()
-  index.insert_all(u64(keys), span(100_000, 109_999), _ => fail NoHash {})
-  for key in 0..keys {
-    batch = List.filled_by(100_000 / keys, at => at * keys + key)
-    index.insert_all(u64(key), batch, at => u64(if at < 100_000 { at % keys } else { keys }))
-  }
-
-  _ = index.remove_all(u64(keys), at => at >= 100_000)
-  expect index.deletion_markers() > 0
-
-  var other = copy index, hashed = 0
-  expect sim.bytes_allocated(() => index.clean_up(at => u64(at % keys))) == 0
-  allocated = sim.bytes_allocated(() => other.clean_up(at => {
-    hashed += 1
-    if at < 100_000 { u64(at % keys) } else { fail NoHash {} }
-  }))
-
-  expect allocated == 16 * hashed and hashed <= 100_000
-  expect counts(index) == (100_000, 212_992, 0) and counts(other) == counts(index)
-}
-
 test "a first batch reads nothing, however large it is" {
   var index = HashIndex<Int>.new()
   index.insert_all(7, span(0, 999).reversed(), _ => fail NoHash {})

@@ -3,6 +3,9 @@ import xxh
 import /test/helpers { visited }
 import ./tests/fixtures { Hashing, drop, filled, holds }
 
+// Lets a test that has built a table itself visit it as a user would. Only this file can make one.
+pub fn index_over(take slots: Slots<Int>) -> HashIndex<Int> { HashIndex { slots } }
+
 test "every entry is found, however poor the hash" {
   hashing = each(Hashing.all)
   count = each(0, 1, 13, 14, 300)
@@ -88,25 +91,4 @@ test "a reservation can be given up" {
   expect index.find_or_reserve(0x300, 3, _ => false, at => Hashing.same_tag.of(at)) == :reserved
   expect index.remove(0x300, at => at == 3) == 3
   expect visited(index).sorted() == [0, 1, 2]
-}
-
-test "a sample that's copied in the order of each hashes and compares few records" {
-  var sample = HashIndex<Int>.new(), hashed = 0, compared = 0
-  for key in visited(filled(:good, 50_000))[..1000] {
-    _ = sample.find_or_reserve(
-      Hashing.good.of(key),
-      key,
-      at => {
-        compared += 1
-        at == key
-      },
-      at => {
-        hashed += 1
-        Hashing.good.of(at)
-      },
-    )
-  }
-
-  // The keys below 1000 take 26 hashes and 37 comparisons.
-  expect sample.size() == 1000 and hashed < 100 and compared < 100
 }

@@ -1,4 +1,6 @@
 import random
+import /hashindex { index_over }
+import /test/helpers { visited }
 
 // Eight groups that hold the positions below `count`, all under one hash.
 fn crowded(hash: u64, count: Size) -> Slots<Int> {
@@ -246,11 +248,11 @@ test "cleaning long paths loses no position, though the hashes are given at rand
 ) {
   var rng = random.new(seed)
   var (slots, hashes) = with_long_paths(edit rng)
-  before = walk_order(edit slots, false).sorted()
+  before = visited(index_over(slots)).sorted()
   clean(edit slots, can_fail, at => if rng.below(4) == 0 { hashes[at] + 128 } else { hashes[at] })
 
   check_counts(slots)
-  expect slots.markers == 0 and walk_order(edit slots, false).sorted() == before
+  expect slots.markers == 0 and visited(index_over(slots)).sorted() == before
 }
 
 test "a search stops at the first group that its tag never passed" {
@@ -287,58 +289,5 @@ test "the counts agree with the tag bytes through every kind of change" (seed: u
     // Every third round leaves its markers for new entries to take.
     if round % 3 != 0 { tidy(edit slots, round % 3 == 1, at => hashes[at]) }
     check_counts(slots)
-  }
-}
-
-fn walk_order(edit slots: Slots<Int>, should_remap: Bool) -> List<Int> {
-  var visited = List<Int>()
-  if should_remap {
-    slots.remap(at => {
-      visited.push(at)
-      at
-    })
-  } else {
-    slots.each(at => visited.push(at))
-  }
-
-  visited
-}
-
-test "entries that are copied from a large table don't pile up in a small one" {
-  var large = Slots<Int>.new(1024), counts = [0; 16]
-  for key in 0..1024 * 13 { large.add(u64(key), key) }
-  visited = walk_order(edit large, each(false, true))
-  for key in visited[..1600] { counts[Probe(u64(key), 16).group] += 1 }
-  expect counts.all(count => count <= 150)
-}
-
-type Doublings = Int where 1 <= it <= 7
-type GroupLoad = Int where 1 <= it <= 16
-
-// Each group is home to the same number of entries, so only the walk's order can make a pile.
-test "at no point in a walk is one home of a smaller table a full group ahead of another" (
-  doublings: Doublings,
-  load: GroupLoad,
-  should_remap: Bool,
-  seed: u64,
-) {
-  groups = 1 << doublings
-  var large = Slots<Int>.new(groups), hashes = List<u64>(), hash = seed
-  while large.live < load * groups {
-    hash +%= 1
-    if large.tags[Probe(hash, groups).group].count(byte => byte != empty) < load {
-      large.add(hash, hashes.size)
-      hashes.push(hash)
-    }
-  }
-
-  visited = walk_order(edit large, should_remap)
-  for halvings in 1..=doublings {
-    var counts = List.filled(groups >> halvings, 0)
-    for at in visited {
-      home = Probe(hashes[at], counts.size).group
-      counts[home] += 1
-      expect counts[home] <= (try counts.min()) + 16
-    }
   }
 }

@@ -176,7 +176,7 @@ If a function that you give the call can fail, a cleaning gets all its hashes be
 | 6.5 million records, 10 million lookups and replacements | 1.3 | 2.0 | 6.2 | 0.05 |
 | The same scaled to 50,000 records, 100 times | 0.4 | 0.5 | 1.5 | 0.02 |
 
-Nanoseconds for each call, with names of 40 bytes, on one AMD EPYC core. To repeat this, build bench/main.stet with `stet build bench/main.stet -o tmp/bench`, and run `tmp/bench 10000000`.
+Nanoseconds for each call, with names of 40 bytes, on one AMD EPYC core. To repeat this, build [bench/versus_map.stet](bench/versus_map.stet) with `stet build bench/versus_map.stet -o tmp/versus_map`, and run `tmp/versus_map 10000000`.
 
 | | Add | Hit | Miss | Remove and add |
 |-|-:|-:|-:|-:|

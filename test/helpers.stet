@@ -16,6 +16,9 @@ pub fn span(first: Int, last: Int) -> List<Int> {
 // A good hash, for a record whose key is its position.
 pub fn position_hash(position: u32) -> u64 { xxh64(u64(position).le_bytes()) }
 
+// The name that a record has once it has been renamed this many times.
+pub fn draft_name(position: u32, round: Int) -> Text { "draft {round} of {position}" }
+
 pub fn counts<Position: Number>(index: HashIndex<Position>) -> (Int, Int, Int) {
   (index.size(), index.capacity(), index.deletion_markers())
 }

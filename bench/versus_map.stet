@@ -1,5 +1,5 @@
 // Times the index on a list of names, beside a Map that keeps its own copy of each.
-// Usage: bench [NAMES]
+// Usage: versus_map [NAMES]
 import hashindex { HashIndex }
 import random
 
@@ -87,7 +87,7 @@ fn requested_count() -> NameCount? {
 
 fn main() -> u8 {
   count = requested_count() else {
-    Log.line("usage: bench [NAMES]")
+    Log.line("usage: versus_map [NAMES]")
     return 2
   }
 

@@ -1,6 +1,6 @@
 // Loads a million records by one batch for each key, and lists, counts and removes them.
 import hashindex { HashIndex }
-import ./helpers { check }
+import ../helpers { check }
 
 const count = 1_000_000
 

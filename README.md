@@ -231,7 +231,7 @@ Here, "`hash_of` is right" means that it either fails or returns the hash that t
 
 **Growing and cleaning.** A new index is the smallest that has the capacity you asked for. Adding an entry grows the table exactly when the live entries are at capacity. `insert_all` grows it only if the entries and the batch exceed the capacity, and then to the smallest that holds them. Otherwise it cleans the table if the batch wouldn't fit beside the markers, and if it needs neither, it can't fail. Growing and cleaning leave no marker when they succeed, and keep every entry if `hash_of` is right.
 
-**Memory.** If `hash_of` can't fail, `clean_up` allocates nothing beyond what `hash_of` does. If it can, a cleaning only allocates before it starts to change the table. Counting allocates nothing.
+**Memory.** If `hash_of` can't fail, `clean_up` allocates nothing beyond what `hash_of` does. If it can, a cleaning only allocates before it starts to change the table.
 
 **Changing a key.** `change_key` puts a position's one entry under the new hash, and changes no other, if you give its true old hash and `hash_of` is right about the other records. The size and the capacity stay, and equal hashes change nothing. It fails if the position has no entry with the old hash's tag. Given the true old hash, it can only fail if the hashes differ and markers fill the table.
 
@@ -242,7 +242,7 @@ Here, "`hash_of` is right" means that it either fails or returns the hash that t
 
 With unique keys, a lookup gives the same answer as a search of the whole list, and no key is stored twice. That holds through any mix of `find_or_reserve`, removals, swaps, cleanings and changes to an unused key, however many additions and cleanings have failed to read a record.
 
-With shared keys, a listing gives each of the key's records that `matches` accepts exactly once, and no other. That holds through any mix of `insert_all`, `remove_all` and `change_key`, however many of them have failed.
+With shared keys, a listing gives each of the key's records that `matches` accepts exactly once, and no other. That holds through any mix of `insert_all`, `remove_all` and `change_key`, however many of them have failed. Counting allocates nothing.
 
 Either way, your functions are only asked about positions that have a record. `hash_of` isn't asked about a batch's own positions, or the record whose key is changing. For `find_or_reserve` and `change_key` with functions that can fail, that's only tested.
 
@@ -261,7 +261,7 @@ Your own build doesn't use the proofs against panics. So `must not panic` reject
 - A call fails with your function's own error, and asks about no record after that.
 - `matches` and `visit` are only called at the steps that the proofs count, and `visit` is given that entry's own position. The rules above on where a search stops, on comparing no entry twice and on `each` rely on this.
 - Listing, counting and removing all ask about just the records that a lookup would if it found nothing, and `remap` asks about each position once.
-- Growing and cleaning hash only as many records as this page says, and growing hashes them in order.
+- Growing and cleaning hash few records if the hash is good, and growing hashes each of those once, in order.
 - Loading by batches takes time in proportion to the records, and cleaning takes time in proportion to the table.
 - `remove_all` leaves the markers that single removals would. `change_key` leaves those that a removal and an addition would, and cleans just when they would.
 - The table doesn't clean itself before markers fill it, or for a batch that fits beside them.

@@ -55,6 +55,7 @@ pub fn Slots.rebuild<Position: Number, E>(
 
   var entries = @live_entries()
   entries.sort_by(entry => entry.position)
+  prove every entry in entries { @count(:copy_of(entry)) > 0 }
   hashes = read_hashes(entries, hash_of)
   prove if @agrees_with(hash_of) {
     every at, entry in entries { hashes[at] == entry.hash }

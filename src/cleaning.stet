@@ -378,7 +378,6 @@ inline fn Slots.place_if_near(edit self, slot: Slot) {
   (tag, clue) = (@tags[slot.group][slot.lane], @clues[slot.group][slot.lane])
   if tag >= deleted { return }
   var probe = retrace(slot.group, clue, @groups()) else return
-  proof home_can_move(self, slot, probe, @entry(slot).hash)
   proof clue_limits_strides(clue, slot.group, @entry(slot).hash, @groups())
   prove if @is_labeled(slot.group, slot.lane) { @can_move(slot, probe, tag, @entry(slot).hash) }
   @place_again(slot, edit probe, tag, @entries[slot.group][slot.lane])
@@ -397,7 +396,6 @@ inline fn Slots.place_far(edit self, slot: Slot, hash: u64) -> Gathering? {
 
   (tag, home) = (@tags[slot.group][slot.lane], Probe(hash, @groups()))
   var probe = copy home
-  proof home_can_move(self, slot, probe, hash)
   @place_again(slot, edit probe, tag_of(hash), Entry(hash, @position(slot)))
 
   // A hash with another tag is a wrong one, whose path could take a whole lap to reach the slot.

@@ -190,18 +190,6 @@ spec fn Slots.can_move(self, slot: Slot, probe: Probe, tag: u8, hash: u64) -> Bo
     and probe.stride <= strides_to(hash, slot.group, @groups())
 }
 
-proof fn home_can_move<Position: Number>(
-  slots: Slots<Position>,
-  slot: Slot,
-  home: Probe,
-  hash: u64,
-) {
-  require home.stride == 0
-  claim if slots.is_live(slot) and home.is_on_path(hash, slots.groups()) {
-    slots.can_move(slot, home, tag_of(hash), hash)
-  }
-}
-
 // The slot that's freed isn't in a group that the probe has passed, so the search can still resume.
 proof fn removal_leaves_room<Position: Number>(
   before: Slots<Position>,
